@@ -1,0 +1,12 @@
+// Mistakes in what a member wrote.
+
+// What's wrong with one line. The code that reads a single line fails with this.
+pub data Mistake { message: Text }
+
+pub data Problem { line: Int, message: Text }
+
+// Every mistake in a file, so that they can all be mended at once.
+pub data Problems { list: List<Problem> }
+
+// Returns the line up to its comment, which starts with #.
+pub fn without_comment(line: Str) -> Str { line.cut('#').0 }
