@@ -50,7 +50,7 @@ fn exact_quotient(number: Integer, divisor: Integer) -> Integer {
 }
 
 pub fn Fraction.is_zero(self) -> Bool { @numerator.is_zero() }
-pub fn Fraction.is_negative(self) -> Bool { @numerator.negative }
+pub fn Fraction.is_negative(self) -> Bool { @numerator.compare(Integer.from_int(0)) < 0 }
 pub fn Fraction.is_whole(self) -> Bool { @denominator.to_int() == 1 }
 
 pub fn Fraction.abs(self) -> Fraction {

@@ -1,0 +1,100 @@
+// Writes an exact value back in named parts.
+import big { Integer }
+import ./fraction { Fraction }
+import ./numeral
+import ./vocabulary { Part, Positive, Vocabulary }
+
+pub data Counted { part: Part, count: Positive }
+
+// `remainder` is a fraction of the smallest part. The sign applies to all three amounts together.
+pub data Naming { is_negative: Bool, whole: Integer, parts: List<Counted>, remainder: Fraction }
+
+spec fn size_of(parts: [Counted]) -> Int { parts.sum(counted => counted.count * counted.part.size) }
+
+// How many smallest parts the whole number and the named parts come to.
+spec fn Naming.named_size(self, vocabulary: Vocabulary) -> Int {
+  @whole.value() * vocabulary.whole_size + size_of(@parts)
+}
+
+pub fn name(value: Fraction, vocabulary: Vocabulary) -> Naming {
+  // Counted in smallest parts, the value is `scaled / value.bottom()`, apart from its sign.
+  spec scaled = max(value.top(), -value.top()) * vocabulary.whole_size
+
+  // The named parts plus the remainder equal the value.
+  claim result.is_negative == (value.top() < 0)
+  claim result.remainder.is_ratio(
+    scaled - result.named_size(vocabulary) * value.bottom(),
+    value.bottom(),
+  )
+  claim every counted in result.parts { vocabulary.parts.has(counted.part) }
+
+  // Nothing that could be named is left in the remainder.
+  claim 0 <= result.remainder.top() < result.remainder.bottom()
+  claim (result.remainder.top() == 0) == (scaled % value.bottom() == 0)
+
+  smallest = divide(value.numerator.abs().mul_int(vocabulary.whole_size), value.denominator)
+  proof big.division_is_unique(
+    scaled,
+    value.bottom(),
+    smallest.quotient.value(),
+    smallest.remainder.value(),
+  )
+  wholes = divide(smallest.quotient, Integer.from_int(vocabulary.whole_size))
+  rest = wholes.remainder.to_int() else panic("it's less than the size of a whole")
+  Naming {
+    is_negative: value.is_negative(),
+    whole: wholes.quotient,
+    parts: split(rest, vocabulary),
+    remainder: Fraction.reduced(smallest.remainder, value.denominator),
+  }
+}
+
+fn divide(number: Integer, divisor: Integer) -> big.Division {
+  number.div_rem_floor(divisor) else panic("the divisor is positive")
+}
+
+// Takes as many of the largest part as fit, then of the next, and so on.
+fn split(size: Int, vocabulary: Vocabulary) -> List<Counted> {
+  require size >= 0
+  claim size_of(result) == size
+  claim every counted in result { vocabulary.parts.has(counted.part) }
+
+  var parts = List<Counted>(), rest = size
+  for at, part in vocabulary.parts {
+    invariant rest >= 0 and size_of(parts) + rest == size
+    invariant at == 0 or rest < vocabulary.parts[at - 1].size
+
+    if rest >= part.size { parts.push(Counted { part, count: rest / part.size }) }
+    rest %= part.size
+  }
+
+  parts
+}
+
+// Returns the whole number and the parts, in the form that a member would type them.
+fn Naming.words(self) -> Text {
+  var words = List<Text>()
+  if not @whole.is_zero() or @parts.is_empty() { words.push(numeral.write(@whole)) }
+  for Counted { part, count } in @parts {
+    words.push(
+      if count == 1 {
+        part.singular
+      } else {
+        "{part.plural} {numeral.write(Integer.from_int(count))}"
+      }
+    )
+  }
+
+  words.join(" ")
+}
+
+// Writes a value as in "III deunx scripula III, remainder 3/7 scripulum".
+pub fn write(value: Fraction, vocabulary: Vocabulary) -> Text {
+  naming = name(value, vocabulary)
+  var text = naming.words()
+  if not naming.remainder.is_zero() {
+    text.add(", remainder {naming.remainder} {vocabulary.smallest().singular}")
+  }
+
+  if naming.is_negative { "minus ({text})" } else { text }
+}
