@@ -1,0 +1,79 @@
+// Splits a line into words and signs, and finds out what each one means.
+import big { Integer, Nat }
+import system
+import unicode
+import ./numeral
+import ./operator { Operator }
+import ./vocabulary as lexicon { Meaning, Vocabulary }
+
+pub type Kind =
+  | number(Integer)
+  | thousands
+  | part(Meaning)
+  | name
+  | operator(Operator)
+  | open
+  | close
+
+pub data Token { text: Text, kind: Kind }
+
+pub data UnknownWords { words: List<Text> }
+
+table sign_kind(character: Char) -> Kind? {
+  '+'        => :operator(:plus)
+  '-' or '−' => :operator(:minus)
+  '*' or '×' => :operator(:times)
+  '/' or '÷' => :operator(:divided_by)
+  '('        => :open
+  ')'        => :close
+  else       => none
+}
+
+// Only spaces are dropped. Other punctuation stays in its word, which is then unknown.
+pub fn split(line: Str) -> List<Text> {
+  var spaced = ""
+  for character in unicode.nfc(line).chars {
+    if sign_kind(character) is none {
+      spaced.push_char(character)
+    } else {
+      spaced.add(" {character} ")
+    }
+  }
+
+  unicode.words(spaced).map(word => "{word}")
+}
+
+// Returns none for an unknown word.
+fn kind_of(word: Str, vocabulary: Vocabulary, names: Set<Text>) -> Kind? {
+  if word.char_list() is [only] and sign_kind(only) is some(kind) { return kind }
+  if numeral.parse(word) is some(n) { return :number(Integer.from_int(n)) }
+  if Nat.parse_decimal(word, system.no_limit) is some(n) { return :number(n.to_integer()) }
+  if lexicon.is_zero_word(word) { return :number(Integer.from_int(0)) }
+  if lexicon.is_thousands_word(word) { return :thousands }
+  if vocabulary.meaning(word) is some(meaning) { return :part(meaning) }
+  if names.has(word) { :name } else { none }
+}
+
+// `names` has the names that earlier lines gave to their results.
+pub fn identify(words: [Text], vocabulary: Vocabulary, names: Set<Text>) -> List<Token> {
+  spec unknown_words = words.filter(word => kind_of(word, vocabulary, names) is none)
+
+  // Either every word becomes a token, or else every unknown word is reported.
+  claim if unknown_words.size == 0 {
+    succeeds and result.map(token => token.text) == words
+  } else {
+    fails UnknownWords { words: reported } and reported == unknown_words
+  }
+
+  var found = List<Token>(), unknown = List<Text>()
+  for word in words {
+    if kind_of(word, vocabulary, names) is some(kind) {
+      found.push(Token { text: word, kind })
+    } else {
+      unknown.push(word)
+    }
+  }
+
+  if not unknown.is_empty() { fail UnknownWords { words: unknown } }
+  found
+}
