@@ -1,0 +1,118 @@
+// A calculation as a list of steps, and the working that results from carrying them out.
+import ./fraction { Fraction }
+import ./operator { Operator }
+import ./rounding { Rounding }
+
+// `step` holds the position of an earlier step in the same list.
+pub type Operand = given(Fraction) | step(Size)
+
+// `number` is the step's label in the handout.
+pub data Step { number: Int, left: Operand, operator: Operator, right: Operand }
+
+// One step, worked out. Later steps use `kept`, which is `exact` after any rounding.
+pub data Row {
+  number: Int,
+  left: Fraction,
+  operator: Operator,
+  right: Fraction,
+  exact: Fraction,
+  rounding: Rounding?,
+  kept: Fraction,
+}
+
+pub data DivisionByZero { step_number: Int }
+
+pub fn Operand.value(self, rows: [Row]) -> Fraction {
+  match self {
+    :given(value) => value
+    :step(at) => rows[at].kept
+  }
+}
+
+// Whether the operand has this value, once the first `done` rows have been worked out.
+pub spec fn Operand.stands_for(self, value: Fraction, rows: [Row], done: Int) -> Bool {
+  match self {
+    :given(given) => value == given
+    :step(at) => at < done and at < rows.size and value == rows[at].kept
+  }
+}
+
+// Whether a reader who checks the row by hand would find nothing wrong with it.
+spec fn Row.is_right(self) -> Bool {
+  @operator.gives(@left, @right, @exact)
+    and if @rounding is some(rounding) { rounding.turns(@exact, @kept) } else { @kept == @exact }
+}
+
+spec fn carries_out(step: Step, rows: [Row], at: Int) -> Bool {
+  0 <= at < rows.size
+    and rows[at].number == step.number
+    and rows[at].operator == step.operator
+    and step.left.stands_for(rows[at].left, rows, at)
+    and step.right.stands_for(rows[at].right, rows, at)
+    and rows[at].is_right()
+}
+
+// Whether each row carries out its step correctly, using what the earlier rows kept.
+pub spec fn is_working_of(steps: [Step], rows: [Row]) -> Bool {
+  rows.size == steps.size and every at in 0..steps.size { carries_out(steps[at], rows, at) }
+}
+
+// Carries out the steps, each followed by its rounding, if it has one.
+pub fn work_out(steps: [Step], roundings: [Rounding?]) -> List<Row> {
+  require roundings.size == steps.size
+  claim if succeeds { is_working_of(steps, result) }
+  claim if succeeds {
+    every at in 0..steps.size { result[at].rounding == roundings[at] }
+  }
+
+  var rows = List<Row>()
+  for at, Step { number, operator, .. } in steps {
+    invariant rows.size == at
+    invariant every done in 0..at { carries_out(steps[done], rows, done) }
+    invariant every done in 0..at { rows[done].rounding == roundings[done] }
+
+    left = steps[at].left.value(rows)
+    right = steps[at].right.value(rows)
+    exact = operator.apply(left, right) else fail DivisionByZero { step_number: number }
+    kept = if roundings[at] is some(rounding) { rounding.apply(exact) } else { exact }
+    rows.push(Row { number, left, operator, right, exact, rounding: roundings[at], kept })
+  }
+
+  rows
+}
+
+pub fn work_out_exactly(steps: [Step]) -> List<Row> {
+  claim if succeeds {
+    is_working_of(steps, result) and result.all(row => row.kept == row.exact)
+  }
+
+  work_out(steps, List<Rounding?>.filled(steps.size, none))
+}
+
+// The steps that lead to one answer.
+pub data Calculation { steps: List<Step>, answer: Operand }
+
+// Picks out the steps that `answer` depends on. They keep their numbers.
+pub fn leading_to(answer: Operand, steps: [Step]) -> Calculation {
+  var needed = Set<Size>(), pending: List<Operand> = [answer]
+  while pending.pop() is some(operand) {
+    if operand is :step(at) and needed.add(at) { pending.extend([steps[at].left, steps[at].right]) }
+  }
+
+  var picked = List<Step>(), new_positions = Map<Size, Size>()
+  for at in needed.keys().sorted() {
+    step = steps[at]
+    new_positions[at] = picked.size
+    picked.push(Step {
+      ..step,
+      left: step.left.moved(new_positions),
+      right: step.right.moved(new_positions),
+    })
+  }
+
+  Calculation { steps: picked, answer: answer.moved(new_positions) }
+}
+
+fn Operand.moved(self, new_positions: Map<Size, Size>) -> Operand {
+  if self is :step(at) { :step(new_positions[at]) } else { self }
+}
