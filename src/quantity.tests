@@ -1,7 +1,7 @@
 import ./naming
 
 fn value_in(latin: Vocabulary, text: Str) -> Fraction {
-  parse(tokens.identify(tokens.split(text), latin, Set()), latin).value
+  parse(tokens.identify(tokens.split(text), latin, Map()), latin).value
 }
 
 fn value(text: Str) -> Text { "{value_in(vocabulary.standard(), text)}" }

@@ -2,6 +2,7 @@
 import big { Integer, Nat }
 import system
 import unicode
+import ./calculation { Operand }
 import ./numeral
 import ./operator { Operator }
 import ./vocabulary as lexicon { Meaning, Vocabulary }
@@ -44,7 +45,7 @@ pub fn split(line: Str) -> List<Text> {
 }
 
 // Returns none for an unknown word.
-fn kind_of(word: Str, vocabulary: Vocabulary, names: Set<Text>) -> Kind? {
+fn kind_of(word: Str, vocabulary: Vocabulary, names: Map<Text, Operand>) -> Kind? {
   if word.char_list() is [only] and sign_kind(only) is some(kind) { return kind }
   if numeral.parse(word) is some(n) { return :number(Integer.from_int(n)) }
   if Nat.parse_decimal(word, system.no_limit) is some(n) { return :number(n.to_integer()) }
@@ -55,7 +56,7 @@ fn kind_of(word: Str, vocabulary: Vocabulary, names: Set<Text>) -> Kind? {
 }
 
 // `names` has the names that earlier lines gave to their results.
-pub fn identify(words: [Text], vocabulary: Vocabulary, names: Set<Text>) -> List<Token> {
+pub fn identify(words: [Text], vocabulary: Vocabulary, names: Map<Text, Operand>) -> List<Token> {
   spec unknown_words = words.filter(word => kind_of(word, vocabulary, names) is none)
 
   // Either every word becomes a token, or else every unknown word is reported.

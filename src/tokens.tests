@@ -1,5 +1,7 @@
 fn kinds(line: Str) -> List<Kind> {
-  identify(split(line), lexicon.standard(), Set.of(["säde"])).map(token => token.kind)
+  var names = Map<Text, Operand>()
+  names["säde"] = :step(0)
+  identify(split(line), lexicon.standard(), names).map(token => token.kind)
 }
 
 test "signs need no spaces around them" {
