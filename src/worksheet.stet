@@ -1,0 +1,203 @@
+// Reads a worksheet: formulas, with the author's figures and the reader's notes between them.
+import unicode
+import ./calculation { DivisionByZero, Operand, Row, Step }
+import ./formula { Formula }
+import ./fraction { Fraction }
+import ./numeral
+import ./problems { Mistake, Problem, Problems }
+import ./quantity { Quantity }
+import ./rounding { Unit }
+import ./tokens { Token, UnknownWords }
+import ./vocabulary { Vocabulary }
+
+// One line of a worksheet, before its words have been read.
+pub type Entry =
+  | blank
+  | title(Text)
+  | note(Text)
+  | units(Text)
+  | figure(Text)
+  | formula(name: Text?, text: Text)
+  | unknown_label(Text)
+
+pub type Item = note(Text) | formula(heading: Text, Formula) | figure(Quantity, answer: Operand)
+
+// `rows` has the exact working of `steps`.
+pub data Worksheet {
+  title: Text?,
+  units: List<Unit>,
+  items: List<Item>,
+  steps: List<Step>,
+  rows: List<Row>,
+}
+
+pub fn entry_of(line: Str) -> Entry {
+  content = unicode.trim(problems.without_comment(line))
+  if content.is_empty() { return :blank }
+
+  if content.cut(':') is (label, some(rest)) {
+    // Free text may have a # of its own.
+    free_text = unicode.trim(line[line.find_or_end(':') + 1..])
+    return match unicode.trim(label).lower_ascii()[..] {
+      "title" => :title(free_text)
+      "note" => :note(free_text)
+      "round to" => :units(rest)
+      "author" => :figure(rest)
+      else => :unknown_label(label)
+    }
+  }
+
+  (name, some(text)) = content.cut('=') else return :formula(none, content)
+  :formula(unicode.nfc(unicode.trim(name)), unicode.trim(text))
+}
+
+type Reader {
+  vocabulary: read Vocabulary,
+  line: Int = 0,
+  problems: List<Problem> = [],
+  title: Text? = none,
+  units: List<Unit>? = none,
+  items: List<Item> = [],
+  steps: List<Step> = [],
+  step_lines: List<Int> = [],
+  names: Map<Text, Operand> = Map(),
+  latest: Operand? = none,
+}
+
+fn Reader.report(edit self, take message: Text) { @problems.push(Problem { line: @line, message }) }
+
+// Reads `text` with `parse`. If that can't be done, reports why and returns none.
+fn Reader.attempt<T: Owned>(
+  edit self,
+  text: Str,
+  parse: fn(Reader, [Token]) -> T fails Mistake,
+) -> T? {
+  parse(self, tokens.identify(tokens.split(text), @vocabulary, @names)) catch e {
+    match e {
+      UnknownWords(unknown) => for word in unknown.words { @report(describe_unknown(word)) }
+      Mistake(mistake) => @report(mistake.message)
+    }
+
+    return none
+  }
+}
+
+fn describe_unknown(word: Str) -> Text {
+  hint = if numeral.looks_like_numeral(word) {
+    " (it isn't a well-formed numeral)"
+  } else if numeral.parse(word.upper_ascii()) is not none {
+    " (numerals are written in capitals)"
+  } else {
+    ""
+  }
+
+  "unknown word \"{word}\"{hint}"
+}
+
+fn Reader.read_quantity(edit self, text: Str) -> Quantity? {
+  @attempt(text, (reader, words) => quantity.parse(words, reader.vocabulary))
+}
+
+fn Reader.add_formula(edit self, name: Text?, text: Str) {
+  parsed = @attempt(
+    text,
+    (reader, words) => formula.parse(words, reader.vocabulary, reader.names, reader.steps.size),
+  )
+
+  // A worksheet with a mistake is never worked out. The zero only stands in for the faulty line's
+  // result, so that the lines which use it aren't blamed as well.
+  answer = parsed?.answer else :given(Fraction.of(0))
+  @latest = answer
+  if name is some(new_name) {
+    @define(new_name, answer) catch e { @report(e.message) }
+  }
+
+  if parsed is some(found) {
+    @steps.extend(found.steps)
+    @step_lines.grow_to(@steps.size, @line)
+    @items.push(:formula(if name is some(given) { "{given} = {text}" } else { text }, found))
+  }
+}
+
+fn Reader.define(edit self, name: Str, answer: Operand) {
+  vocabulary.check_spelling(name)
+  if @vocabulary.meaning(name) is not none {
+    fail Mistake { message: "\"{name}\" is in the vocabulary" }
+  }
+
+  if @names.has(name) {
+    fail Mistake { message: "\"{name}\" already names a result" }
+  }
+
+  @names[name] = answer
+}
+
+fn Reader.add_figure(edit self, text: Str) {
+  figure = @read_quantity(text) else return
+  answer = @latest else return @report("an author's figure needs a calculation above it")
+  @items.push(:figure(figure, answer))
+}
+
+fn Reader.set_units(edit self, list: Str) {
+  if @units is not none { @report("a worksheet has only one \"round to:\"") }
+  var units = List<Unit>()
+  for text in list.split(',') {
+    size = @read_quantity(text) else continue
+    if Unit.of(size.text, size.value) is some(unit) {
+      units.push(unit)
+    } else {
+      @report("a unit can't be zero")
+    }
+  }
+
+  @units = units
+}
+
+fn Reader.add(edit self, entry: Entry) {
+  @line += 1
+  match entry {
+    :blank => {}
+    :title(title) => if @title is none {
+      @title = title
+    } else {
+      @report("a worksheet has only one title")
+    }
+    :note(note) => @items.push(:note(note))
+    :units(list) => @set_units(list)
+    :figure(text) => @add_figure(text)
+    :formula(name, text) => @add_formula(name, text)
+    :unknown_label(label) =>
+      @report("unknown label \"{label}:\" (expected title:, note:, author: or round to:)")
+  }
+}
+
+// The smallest part, the twelfth if it has a name, and the whole number.
+fn usual_units(vocabulary: Vocabulary) -> List<Unit> {
+  whole = vocabulary.whole_size
+  parts = vocabulary.parts.reversed()
+    .filter(part => part.size == 1 or whole % 12 == 0 and part.size == whole / 12)
+  sizes =
+    parts.map(part => (part.singular, Fraction.of(part.size, whole))) + [("I", Fraction.of(1))]
+  sizes.map(((name, size)) => Unit.of(name, size) else panic("a part's size is positive"))
+}
+
+pub fn from_entries(entries: [Entry], vocabulary: Vocabulary) -> Worksheet {
+  claim if succeeds { calculation.is_working_of(result.steps, result.rows) }
+  claim if succeeds { result.rows.all(row => row.kept == row.exact) }
+
+  var reader = Reader { vocabulary }
+  for entry in entries { reader.add(entry) }
+  if not reader.problems.is_empty() { fail Problems { list: reader.problems } }
+
+  rows = calculation.work_out_exactly(reader.steps) catch DivisionByZero { step_number } {
+    line = reader.step_lines[step_number - 1]
+    fail Problems { list: [Problem { line, message: "this divides by zero" }] }
+  }
+
+  units = reader.units else usual_units(vocabulary)
+  Worksheet { title: reader.title, units, items: reader.items, steps: reader.steps, rows }
+}
+
+pub fn parse(text: Str, vocabulary: Vocabulary) -> Worksheet {
+  from_entries(text.lines().map(entry_of), vocabulary)
+}

@@ -1,0 +1,71 @@
+fn sheet(text: Str) -> Worksheet { parse(text, vocabulary.standard()) }
+
+fn complaints(text: Str) -> List<Text> {
+  _ = sheet(text) catch e {
+    return e.list.map(problem => "{problem.line}: {problem.message}")
+  }
+
+  []
+}
+
+test "later lines use the results of earlier ones" {
+  parsed = sheet("# a field\nsäde = V  # feet: five\n\nd = säde * II\r\nd * d\nauthor: C")
+  expect parsed.rows.map(row => "{row.number}: {row.kept}") == ["1: 10", "2: 100"]
+  expect parsed.items.last() == :figure(Quantity { text: "C", value: Fraction.of(100) }, :step(1))
+}
+
+test "a title and notes are free text" {
+  parsed = sheet("Title: Pipes: no. #5\nnote: digitos III = about three fingers")
+  expect parsed.title == "Pipes: no. #5"
+  expect parsed.items == [:note("digitos III = about three fingers")]
+}
+
+test "the units are the usual ones unless the worksheet names others" {
+  expect sheet("I").units.map(unit => "{unit.name} {unit.size}")
+    == ["scripulum 1/288", "uncia 1/12", "I 1"]
+  expect sheet("I\nround to: semis, C").units.map(unit => "{unit.name} {unit.size}")
+    == ["semis 1/2", "C 100"]
+  expect parse("I", vocabulary.parse("1/12 | a | b")).units.map(unit => unit.name) == ["a", "I"]
+  expect parse("I", vocabulary.parse("1/13 | a | b")).units.map(unit => unit.name) == ["a", "I"]
+}
+
+test "every unknown word on every line is reported, once" {
+  expect complaints(
+    "a = digitos III et semis\nb = a * xii\nauthor: IIX\nround to: pes, uncia, gradus"
+  )
+    == [
+      "1: unknown word \"digitos\"",
+      "1: unknown word \"et\"",
+      "2: unknown word \"xii\" (numerals are written in capitals)",
+      "3: unknown word \"IIX\" (it isn't a well-formed numeral)",
+      "4: unknown word \"pes\"",
+      "4: unknown word \"gradus\"",
+    ]
+  expect complaints("a = a + b\nb = I") == ["1: unknown word \"a\"", "1: unknown word \"b\""]
+  expect complaints("I\nauctor: I")
+    == ["2: unknown label \"auctor:\" (expected title:, note:, author: or round to:)"]
+}
+
+test "a name can't hide another meaning" {
+  expect complaints("C = I\nUncia = I\na = I\na = II\nmy share = pes") == [
+    "1: \"C\" is kept for numerals",
+    "2: \"Uncia\" is in the vocabulary",
+    "4: \"a\" already names a result",
+    "5: unknown word \"pes\"",
+    "5: \"my share\" must be a letter followed by letters, digits or _",
+  ]
+}
+
+test "misplaced lines are reported" {
+  expect complaints("author: I\ntitle: a\ntitle: b\nround to: nihil\nround to: I") == [
+    "1: an author's figure needs a calculation above it",
+    "3: a worksheet has only one title",
+    "4: a unit can't be zero",
+    "5: a worksheet has only one \"round to:\"",
+  ]
+}
+
+test "a division by zero is reported on its line" {
+  expect complaints("a = I + I - II\n\nI / a") == ["3: this divides by zero"]
+  expect complaints("a = pes\nI / a") == ["1: unknown word \"pes\""]
+}
