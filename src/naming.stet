@@ -98,3 +98,16 @@ pub fn write(value: Fraction, vocabulary: Vocabulary) -> Text {
 
   if naming.is_negative { "minus ({text})" } else { text }
 }
+
+// Writes the size of a difference, without its sign, as in "3/7 scripulum" or "uncia + 1/2
+// scripulum".
+pub fn write_amount(value: Fraction, vocabulary: Vocabulary) -> Text {
+  naming = name(value, vocabulary)
+  if naming.remainder.is_zero() { return naming.words() }
+  remainder = "{naming.remainder} {vocabulary.smallest().singular}"
+  if naming.whole.is_zero() and naming.parts.is_empty() {
+    remainder
+  } else {
+    "{naming.words()} + {remainder}"
+  }
+}

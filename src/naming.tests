@@ -38,3 +38,10 @@ test "the parts and the remainder add up to the value" (top: Int, bottom: Denomi
 
   expect total.mul(Fraction.of(if naming.is_negative { -1 } else { 1 })) == value
 }
+
+test "a difference is written without its sign" {
+  latin = vocabulary.standard()
+  expect write_amount(Fraction.of(-1, 672), latin) == "3/7 scripulum"
+  expect write_amount(Fraction.of(49, 576), latin) == "uncia + 1/2 scripulum"
+  expect write_amount(Fraction.of(-3, 2), latin) == "I semis"
+}
