@@ -3,7 +3,7 @@ import unicode
 import ./numeral
 import ./problems { Mistake, Problem, Problems }
 
-pub const standard_text: [u8] = embed "vocabulary.txt"
+const standard_file: [u8] = embed "vocabulary.txt"
 
 pub type Positive = Int where it >= 1
 
@@ -154,7 +154,10 @@ pub fn parse(text: Str) -> Vocabulary {
   Vocabulary { parts, whole_size, meanings }
 }
 
+pub fn standard_text() -> Text {
+  standard_file.utf8() else panic("the built-in vocabulary is UTF-8")
+}
+
 pub fn standard() -> Vocabulary {
-  text = standard_text.utf8() else panic("the built-in vocabulary is UTF-8")
-  parse(text) catch _ { panic("the built-in vocabulary is valid") }
+  parse(standard_text()) catch _ { panic("the built-in vocabulary is valid") }
 }

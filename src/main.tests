@@ -1,0 +1,64 @@
+// These tests run the real main on a simulated machine.
+import server/scenarios { CommandResult, run_command, write_file }
+
+fn with_tool(scene: fn()) { scenarios.run(main, autostart: false, scene) }
+
+test "a formula may come from the command line, a file or standard input" with scenarios {
+  expected = CommandResult {
+    stdout: "bes - 1\n  Given     bes = 2/3\n  Step 1    2/3 − 1 = -1/3\n  Exactly   minus (triens)\n",
+  }
+
+  with_tool(() => {
+    write_file("sheet", "bes - 1\n")
+    expect run_command("calc 'bes - 1'") == expected
+    expect run_command("handout sheet") == expected
+    expect run_command("handout -", input: "\u{feff}bes - 1") == expected
+  })
+}
+
+test "unknown words are reported, and no handout is printed" with scenarios {
+  with_tool(() => {
+    write_file("sheet", "I + I\npedes II\nauthor: II fere\n")
+    expect run_command("handout sheet") == CommandResult {
+      exit_code: 1,
+      stderr: "uncia: sheet:2: unknown word \"pedes\"\nuncia: sheet:3: unknown word \"fere\"\n",
+    }
+
+    expect run_command("calc 'I # II' --author fere --round-to pes") == CommandResult {
+      exit_code: 1,
+      stderr: "uncia: unknown word \"#\"\nuncia: unknown word \"fere\"\nuncia: unknown word \"pes\"\n",
+    }
+  })
+}
+
+test "the vocabulary can be printed, edited and used" with scenarios {
+  with_tool(() => {
+    edited = run_command("vocabulary").stdout + "1/1728 | siliqua | siliquae\n"
+    write_file("words", edited)
+    expect run_command("calc 'scripulum / II'").stdout.ends_with("nihil, remainder 1/2 scripulum\n")
+    expect run_command("--vocabulary words calc 'scripulum / II'").stdout
+      .ends_with("  siliquae III\n")
+    expect run_command("vocabulary --vocabulary words") == CommandResult { stdout: edited }
+  })
+}
+
+test "a faulty vocabulary is reported under its own name" with scenarios {
+  with_tool(() => {
+    write_file("words", "1/2 | a | b\n1/4 | a | c\n")
+    expect run_command("--vocabulary words calc I") == CommandResult {
+      exit_code: 1,
+      stderr: "uncia: words:2: \"a\" already has another meaning\n",
+    }
+  })
+}
+
+test "a file that can't be read exits with 2" with scenarios {
+  with_tool(() => {
+    write_file("latin1", [0x73, 0xe4])
+    expect run_command("handout latin1")
+      == CommandResult { exit_code: 2, stderr: "uncia: latin1 isn't UTF-8 text\n" }
+    expect run_command(each("handout gone", "--vocabulary gone calc I"))
+      == CommandResult { exit_code: 2, stderr: "uncia: \"gone\": no such file or folder\n" }
+    expect run_command("").exit_code == 2
+  })
+}
