@@ -1,0 +1,133 @@
+import big { Integer }
+import ./calculation { Step }
+import ./operator { Operator }
+import ./rounding { Method, Unit }
+
+const unit_denominators = [12, 1]
+
+fn allowed() -> List<Rounding> {
+  var all = List<Rounding>()
+  for denominator in unit_denominators {
+    unit = Unit.of("1/{denominator}", Fraction.of(1, denominator)) else panic("it's positive")
+    for method in Method.all { all.push(Rounding { method, unit }) }
+  }
+
+  all
+}
+
+fn given(n: Int) -> Operand { :given(Fraction.of(n)) }
+
+// 10 / 7 * 7
+fn seventh_and_back() -> Calculation {
+  steps: List<Step> = [
+    Step { number: 1, left: given(10), operator: :divided_by, right: given(7) },
+    Step { number: 2, left: :step(0), operator: :times, right: given(7) },
+  ]
+  Calculation { steps, answer: :step(1) }
+}
+
+test "finds roundings at the steps where they're needed" {
+  [truncate_to_twelfth, _, truncate_to_whole, _] = allowed() else panic("there are four")
+  expect find(seventh_and_back(), Fraction.of(7), allowed(), 1000)
+    == :found([truncate_to_whole, none])
+  expect find(seventh_and_back(), Fraction.of(9), allowed(), 1000)
+    == :found([truncate_to_twelfth, truncate_to_whole])
+  expect find(seventh_and_back(), Fraction.of(8), allowed(), 1000) == :impossible
+}
+
+test "a search that's cut short never says that the figure is impossible" {
+  for limit in 0..100 {
+    expect find(seventh_and_back(), Fraction.of(9), allowed(), limit) is :stopped(0..=2) | :found(_)
+  }
+
+  expect find(seventh_and_back(), Fraction.of(9), allowed(), 2) == :stopped(1)
+}
+
+// The model has its own arithmetic, on unreduced pairs with a positive bottom.
+data Ratio { top: i128, bottom: i128 }
+
+fn model_apply(operator: Operator, a: Ratio, b: Ratio) -> Ratio? {
+  (top, bottom) = match operator {
+    :plus => (a.top * b.bottom + b.top * a.bottom, a.bottom * b.bottom)
+    :minus => (a.top * b.bottom - b.top * a.bottom, a.bottom * b.bottom)
+    :times => (a.top * b.top, a.bottom * b.bottom)
+    :divided_by => (a.top * b.bottom, a.bottom * b.top)
+  }
+
+  if bottom == 0 { return none }
+  if bottom < 0 { Ratio { top: -top, bottom: -bottom } } else { Ratio { top, bottom } }
+}
+
+// The value itself, and then each rounding of it.
+fn model_choices(value: Ratio) -> List<Ratio> {
+  var choices: List<Ratio> = [value]
+  half = if value.top < 0 { -value.bottom } else { value.bottom }
+  for n in unit_denominators {
+    choices.push(Ratio { top: value.top * n / value.bottom, bottom: n })
+    choices.push(Ratio { top: (2 * value.top * n + half) / (2 * value.bottom), bottom: n })
+  }
+
+  choices
+}
+
+type Small = Int where 0 <= it <= 9
+type Source = previous | first | constant(Small)
+data Move { left: Source, operator: Operator, right: Source }
+type Moves = List<Move> where it.size <= 3
+
+// Every calculation begins with this step, so that there's something to round.
+const opening = Move { left: :constant(4), operator: :divided_by, right: :constant(7) }
+
+fn Source.ratio(self, done: [Ratio]) -> Ratio {
+  match self {
+    :previous => done[done.size - 1]
+    :first => done[0]
+    :constant(n) => Ratio { top: n, bottom: 1 }
+  }
+}
+
+fn Source.operand(self, at: Int) -> Operand {
+  match self {
+    :previous => :step(at - 1)
+    :first => :step(0)
+    :constant(n) => given(n)
+  }
+}
+
+// Records the fewest roundings for every answer that can be reached.
+fn model_reach(moves: [Move], done: [Ratio], count: Int, edit fewest: Map<Fraction, Int>) {
+  move = moves.get(done.size) else {
+    last = done[done.size - 1]
+    answer = Fraction.whole(Integer.from_i128(last.top))
+        .div(Fraction.whole(Integer.from_i128(last.bottom)))
+      else panic("the bottom is positive")
+    fewest[answer] = min(count, fewest.get(answer) else count)
+    return
+  }
+
+  exact = model_apply(move.operator, move.left.ratio(done), move.right.ratio(done)) else return
+  for index, kept in model_choices(exact) {
+    model_reach(moves, done + [kept], count + min(index, 1), edit fewest)
+  }
+}
+
+test "agrees with trying every choice at every step" (later: Moves, twelfths: i8) {
+  moves = [opening] + later
+  var fewest = Map<Fraction, Int>(), steps = List<Step>()
+  model_reach(moves, [], 0, edit fewest)
+  for at, Move { left, operator, right } in moves {
+    steps.push(Step { number: at + 1, left: left.operand(at), operator, right: right.operand(at) })
+  }
+
+  whole = Calculation { steps, answer: :step(steps.size - 1) }
+  for figure in fewest.keys() + [Fraction.of(twelfths, 12)] {
+    match find(whole, figure, allowed(), 1_000_000) {
+      :found(chosen) => {
+        expect fewest.get(figure) == chosen.count(choice => choice is not none)
+        expect whole.answer.value(calculation.work_out(steps, chosen)) == figure
+      }
+      :impossible => expect not fewest.has(figure)
+      :stopped(_) => panic("four steps take little work")
+    }
+  }
+}
