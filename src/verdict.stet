@@ -1,0 +1,76 @@
+// Decides whether rounding explains an author's figure.
+import ./calculation { Calculation, DivisionByZero, Row }
+import ./fraction { Fraction }
+import ./rounding { Method, Rounding, Unit }
+import ./search
+
+pub type Verdict =
+  | exact
+  | explained(working: List<Row>)
+  | not_explained
+  | undecided(untried_from: Int)  // no sequence with fewer roundings than this gives the figure
+
+// Truncating and then rounding, for each unit in turn.
+pub fn roundings_to(units: [Unit]) -> List<Rounding> {
+  var roundings = List<Rounding>()
+  for unit in units {
+    for method in Method.all { roundings.push(Rounding { method, unit }) }
+  }
+
+  roundings
+}
+
+fn at_every_step(rounding: Rounding, task: Calculation) -> List<Rounding?> {
+  List<Rounding?>.filled(task.steps.size, rounding)
+}
+
+// The answer of an author who always rounds in the same way, or none if that divides by zero.
+pub fn answer_by_habit(rounding: Rounding, task: Calculation) -> Fraction? {
+  rows = calculation.work_out(
+    task.steps,
+    at_every_step(rounding, task),
+  ) catch DivisionByZero { .. } {
+    return none
+  }
+
+  task.answer.value(rows)
+}
+
+// Whether the rows are a correct working of the calculation, and end in the figure.
+spec fn reproduces(rows: [Row], task: Calculation, figure: Fraction) -> Bool {
+  calculation.is_working_of(task.steps, rows) and task.answer.stands_for(figure, rows, rows.size)
+}
+
+// Returns the working, if these roundings lead to the figure.
+fn replay(roundings: [Rounding?], task: Calculation, figure: Fraction) -> List<Row>? {
+  claim if result is some(rows) { reproduces(rows, task, figure) }
+
+  rows = calculation.work_out(task.steps, roundings) catch DivisionByZero { .. } { return none }
+  if task.answer.value(rows) == figure { rows } else { none }
+}
+
+pub fn judge(task: Calculation, figure: Fraction, units: [Unit], work_limit: Int) -> Verdict {
+  claim if result is :explained(working) { reproduces(working, task, figure) }
+
+  unrounded = List<Rounding?>.filled(task.steps.size, none)
+  if replay(unrounded, task, figure) is not none { return :exact }
+
+  allowed = roundings_to(units)
+  match search.find(task, figure, allowed, work_limit) {
+    :found(roundings) => :explained(
+      replay(roundings, task, figure) else panic("the search's roundings give the figure")
+    )
+    :impossible => :not_explained
+    :stopped(untried_from) => {
+      // A steady habit is the likeliest explanation that a search of a long calculation can't
+      // reach.
+      for rounding in allowed {
+        if replay(at_every_step(rounding, task), task, figure) is some(working) {
+          return :explained(working)
+        }
+      }
+
+      :undecided(untried_from)
+    }
+  }
+}
