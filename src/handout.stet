@@ -1,17 +1,19 @@
 // Lays out the working of a worksheet as plain text.
 import printf
 import unicode
-import ./calculation { Operand, Row }
+import ./calculation { Calculation, Operand, Row }
 import ./formula { Formula }
 import ./fraction { Fraction }
 import ./naming
 import ./quantity { Quantity }
+import ./rounding { Rounding }
+import ./verdict
 import ./vocabulary { Vocabulary }
 import ./worksheet { Worksheet }
 
 const label_width = 9
 
-type Page { sheet: read Worksheet, vocabulary: read Vocabulary, text: Text = "" }
+type Page { sheet: read Worksheet, vocabulary: read Vocabulary, work_limit: Int, text: Text = "" }
 
 fn Page.line(edit self, text: Str) {
   @text.add("{printf.replace_control_chars(text.replace("\t", " "))}\n")
@@ -53,27 +55,86 @@ fn Page.add_formula(edit self, heading: Str, formula: Formula) {
   @labeled("Exactly", @roman(formula.answer.value(@sheet.rows)))
 }
 
-// Says how far a value is from another, as in "1/672 (3/7 scripulum) below".
-fn Page.distance(self, value: Fraction, from: Fraction) -> Text {
-  difference = value.sub(from)
-  side = if difference.is_negative() { "below" } else { "above" }
-  "{@amount(difference)} {side}"
+fn side(value: Fraction, other: Fraction) -> Str {
+  if value.sub(other).is_negative() { "below" } else { "above" }
 }
 
+// Gives the size of a difference both ways, as in "1/672 (3/7 scripulum)".
 fn Page.amount(self, difference: Fraction) -> Text {
   "{difference.abs()} ({naming.write_amount(difference, @vocabulary)})"
 }
 
-fn Page.add_figure(edit self, figure: Quantity, answer: Operand) {
-  @gap()
-  @labeled("Author", "{figure.text} = {figure.value}")
-  exact = answer.value(@sheet.rows)
-  if figure.value == exact { return @labeled("Verdict", "Exact: nothing was dropped.") }
-  @labeled("", "{@distance(figure.value, exact)} the exact result")
+fn describe(rounding: Rounding) -> Text {
+  unit = if rounding.unit.size == Fraction.of(1) { "whole number" } else { rounding.unit.name }
+  "{rounding.method} to {unit}"
 }
 
-pub fn write(sheet: Worksheet, vocabulary: Vocabulary) -> Text {
-  var page = Page { sheet, vocabulary }
+// A table of what comes of truncating, or of rounding, at every step.
+fn Page.add_habits(edit self, task: Calculation, figure: Fraction) {
+  var rows: List<List<Text>> = [["At every step", "The author is", "Result"]]
+  for rounding in verdict.roundings_to(@sheet.units) {
+    rows.push(match verdict.answer_by_habit(rounding, task) {
+      none => [describe(rounding), "", "a division by zero"]
+      some(answer) if answer == figure => [describe(rounding), "the same", @roman(answer)]
+      some(answer) => [
+        describe(rounding),
+        "{figure.sub(answer).abs()} {side(figure, answer)}",
+        @roman(answer),
+      ]
+    })
+  }
+
+  for at, line in unicode.format_table(rows, []).lines() {
+    @labeled(if at == 0 { "Compare" } else { "" }, line)
+  }
+}
+
+// Shows every step, so that a reader can follow it from the given quantities to the figure.
+fn Page.add_explanation(edit self, working: [Row], answer: Operand) {
+  count = working.count(row => row.kept != row.exact)
+  @labeled("Verdict", "Explained by {count.with_noun("rounding", "roundings")}:")
+  for row in working {
+    @add_step(row)
+    if row.rounding is some(rounding) and row.kept != row.exact {
+      change = if row.kept.abs().sub(row.exact.abs()).is_negative() { "dropping" } else { "adding" }
+      @labeled("", "{describe(rounding)}: {row.kept}, {change} {@amount(row.kept.sub(row.exact))}")
+    }
+  }
+
+  @labeled("Giving", "{answer.value(working)}, which is the author's figure")
+}
+
+fn Page.add_figure(edit self, figure: Quantity, answer: Operand) {
+  task = calculation.leading_to(answer, @sheet.steps)
+  exact = answer.value(@sheet.rows)
+
+  @gap()
+  @labeled("Author", "{figure.text} = {figure.value}")
+  if figure.value != exact {
+    @labeled("", "{@amount(figure.value.sub(exact))} {side(figure.value, exact)} the exact result")
+    if not task.steps.is_empty() { @add_habits(task, figure.value) }
+  }
+
+  match verdict.judge(task, figure.value, @sheet.units, @work_limit) {
+    :exact => @labeled("Verdict", "Exact: nothing was dropped.")
+    :explained(working) => @add_explanation(working, task.answer)
+    :not_explained if task.steps.is_empty() =>
+      @labeled("Verdict", "Not explained: there is no step to round.")
+    :not_explained =>
+      @labeled("Verdict", "Not explained: no mixture of these roundings gives the figure.")
+    :undecided(untried_from) => {
+      @labeled(
+        "Verdict",
+        "Undecided: the search stopped among sequences of {untried_from.with_noun("rounding", "roundings")}.",
+      )
+      @labeled("", "A larger --effort, or fewer units to round to, may settle it.")
+    }
+  }
+}
+
+// `work_limit` is how many operations the search may spend on each of the author's figures.
+pub fn write(sheet: Worksheet, vocabulary: Vocabulary, work_limit: Int) -> Text {
+  var page = Page { sheet, vocabulary, work_limit }
   if sheet.title is some(title) {
     page.line(title)
     page.line("=".repeat(unicode.display_width(title)))

@@ -1,6 +1,6 @@
-fn handout(text: Str) -> Text {
+fn handout(text: Str, work_limit: Int = 100_000) -> Text {
   latin = vocabulary.standard()
-  write(worksheet.parse(text, latin), latin).trim_suffix("\n")
+  write(worksheet.parse(text, latin), latin, work_limit).trim_suffix("\n")
 }
 
 test "each reading and each step is shown" {
@@ -43,4 +43,46 @@ test "a figure is set beside the exact result" {
 
 test "a note can't send commands to the terminal" {
   expect handout("note: a\u{1b}[2J\tb") == "a\u{fffd}[2J b"
+}
+
+test "an explanation shows every step that leads to the figure, and no others" {
+  expect handout("a = 10 / 7\nb = 1 + 1\na * 3 + 5 / 7\nauthor: III dodrans").ends_with("""
+      Exactly   V
+
+      Author    III dodrans = 3 3/4
+                1 1/4 (I quadrans) below the exact result
+      Compare   At every step             The author is   Result
+                truncate to scripulum     1 35/144 below  IV deunx semuncia duella scripula II
+                round to scripulum        1 71/288 below  IV deunx semuncia duella scripula III
+                truncate to uncia         1 1/6 below     IV deunx
+                round to uncia            1 1/4 below     V
+                truncate to whole number  3/4 above       III
+                round to whole number     1/4 below       IV
+      Verdict   Explained by 2 roundings:
+      Step 1    10 ÷ 7 = 1 3/7
+                truncate to whole number: 1, dropping 3/7 (quincunx scripula III + 3/7 scripulum)
+      Step 3    1 × 3 = 3
+      Step 4    5 ÷ 7 = 5/7
+      Step 5    3 + 5/7 = 3 5/7
+                round to uncia: 3 3/4, adding 1/28 (duella scripula II + 2/7 scripulum)
+      Giving    3 3/4, which is the author's figure
+    """)
+}
+
+test "a figure that no rounding gives isn't explained" {
+  expect handout("round to: I\n1 / (2 / 3)\nauthor: V").ends_with("""
+      Compare   At every step             The author is  Result
+                truncate to whole number                 a division by zero
+                round to whole number     4 above        I
+      Verdict   Not explained: no mixture of these roundings gives the figure.
+    """)
+  expect handout("I semis\nauthor: I")
+    .ends_with("result\n  Verdict   Not explained: there is no step to round.")
+}
+
+test "a search that was cut short says so" {
+  expect handout("10 / 7 * 3\nauthor: C", work_limit: 2).ends_with("""
+      Verdict   Undecided: the search stopped among sequences of 1 rounding.
+                A larger --effort, or fewer units to round to, may settle it.
+    """)
 }

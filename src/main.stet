@@ -9,9 +9,12 @@ import ./worksheet { Entry }
 
 // Works through calculations in Roman numerals and named twelfths.
 data Options {
-  vocabulary: cli.File?,  // use these fraction words in place of the built-in ones
+  vocabulary: cli.File?,       // use these fraction words in place of the built-in ones
+  effort: Effort = 5_000_000,  // how many operations to spend on explaining each figure
   command: Command,
 }
+
+type Effort = Int where it >= 1
 
 type Command =
   | handout(worksheet: cli.FileOrDash)  // print the working of a worksheet file
@@ -63,7 +66,7 @@ fn run(options: Options) -> Text {
     }
   }
 
-  handout.write(sheet, words)
+  handout.write(sheet, words, options.effort)
 }
 
 fn report(exit_code: u8, message: Str) -> u8 {

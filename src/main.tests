@@ -62,3 +62,16 @@ test "a file that can't be read exits with 2" with scenarios {
     expect run_command("").exit_code == 2
   })
 }
+
+test "the options of calc reach the verdict, and no verdict is a failure" with scenarios {
+  with_tool(() => {
+    for (options, verdict) in [
+      ("", "Explained by 1 rounding"),
+      ("--round-to scripulum,I", "Not explained"),
+      ("--effort 1", "Undecided"),
+    ] {
+      ended = run_command("calc 'X / VII * VII / II' --author 'IV deunx semuncia' {options}")
+      expect ended.exit_code == 0 and ended.stdout.contains("Verdict   {verdict}")
+    }
+  })
+}
