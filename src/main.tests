@@ -75,3 +75,25 @@ test "the options of calc reach the verdict, and no verdict is a failure" with s
     }
   })
 }
+
+const pipes: [u8] = embed "../examples/pipes.txt"
+const field: [u8] = embed "../examples/field.txt"
+const columella_words: [u8] = embed "../examples/columella.words"
+const inheritance: [u8] = embed "../examples/inheritance.txt"
+
+fn verdicts(options: Str, sheet: [u8]) -> List<Text> {
+  output = run_command("handout - {options}", input: sheet).stdout
+  output.lines().filter_map(line => line.strip_prefix("  Verdict   ")).map(text => "{text}")
+}
+
+test "the example worksheets reach their verdicts" with scenarios {
+  exact = "Exact: nothing was dropped."
+  explained = "Explained by 1 rounding:"
+  with_tool(() => {
+    write_file("words", columella_words)
+    expect verdicts("", pipes) == [explained, explained, explained]
+    expect verdicts("--vocabulary words", field) == [exact, exact]
+    expect verdicts("", inheritance)
+      == [exact, explained, "Not explained: no mixture of these roundings gives the figure."]
+  })
+}
