@@ -16,3 +16,22 @@
 4. An author's figure is called explained only when a displayed sequence of roundings reproduces it.
 5. A figure is called not explained only when every sequence of roundings has been tried.
 6. Unknown words are reported and never skipped.
+
+## Other rules
+- Only the results of steps are rounded, never a given quantity. Truncating goes toward zero, and
+  rounding takes a half away from zero.
+- The explanation that's shown has the fewest roundings. Ties go to later steps, then to the unit
+  that's listed first, then to truncating. If the search runs out of effort, rounding in the same way
+  at every step is still tried, and may be shown though a shorter explanation exists.
+- A sequence of roundings that leads to a division by zero explains nothing. A division by zero in the
+  exact working is a mistake, and is reported once the worksheet has no others.
+- A result is written with the largest parts that fit, so it may be worded differently from an
+  author's figure of the same value. Figures are compared by value.
+- A result may be negative, and is then written as "minus (…)". A quantity can't be.
+- Whole numbers from 4,000 are written with "milia", and from 4,000,000 in digits. A number below
+  1,000 that follows "milia" belongs to it.
+- Irregular numerals, such as IIX and IC, are unknown words. So are numerals with a bar over them.
+- Fraction words are read whatever their case, macrons or breves. Names of results keep their case,
+  can be given only once, and can't be fraction words or be spelled with I, V, X, L, C, D and M alone.
+- A worksheet has at most one "title:" and one "round to:", which apply to all of it.
+- In a file, # starts a comment, except in a title or a note. In `calc`, it's an unknown word.
