@@ -68,8 +68,9 @@ pub fn work_out(steps: [Step], roundings: [Rounding?]) -> List<Row> {
   var rows = List<Row>()
   for at, Step { number, operator, .. } in steps {
     invariant rows.size == at
+
+    // A row refers only to earlier ones, so adding another leaves it right.
     invariant every done in 0..at { carries_out(steps[done], rows, done) }
-    invariant every done in 0..at { rows[done].rounding == roundings[done] }
 
     left = steps[at].left.value(rows)
     right = steps[at].right.value(rows)

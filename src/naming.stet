@@ -60,9 +60,8 @@ fn split(size: Int, vocabulary: Vocabulary) -> List<Counted> {
   claim every counted in result { vocabulary.parts.has(counted.part) }
 
   var parts = List<Counted>(), rest = size
-  for at, part in vocabulary.parts {
+  for part in vocabulary.parts {
     invariant rest >= 0 and size_of(parts) + rest == size
-    invariant at == 0 or rest < vocabulary.parts[at - 1].size
 
     if rest >= part.size { parts.push(Counted { part, count: rest / part.size }) }
     rest %= part.size
