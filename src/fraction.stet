@@ -1,11 +1,13 @@
 // Exact fractions of any size.
 //
 // Claims can't divide exactly, so they compare two fractions by multiplying across.
-import big { Integer }
+import big { Integer, Nat }
+import ./divisors { gcd }
 
-// Always in lowest terms, so `==` compares values.
 pub type Fraction { pub readonly numerator: Integer, pub readonly denominator: Integer }
+  // It's always in lowest terms, with the sign on top.
   claim @denominator.value() > 0
+  claim gcd(@numerator.value(), @denominator.value()) == 1
 
 pub spec fn Fraction.top(self) -> Int { @numerator.value() }
 pub spec fn Fraction.bottom(self) -> Int { @denominator.value() }
@@ -13,6 +15,16 @@ pub spec fn Fraction.bottom(self) -> Int { @denominator.value() }
 // Whether this fraction's value is `top / bottom`.
 pub spec fn Fraction.is_ratio(self, top: Int, bottom: Int) -> Bool {
   bottom != 0 and @top() * bottom == top * @bottom()
+}
+
+// Two fractions are `==` exactly when they have the same value.
+pub proof fn equals_by_value(a: Fraction, b: Fraction) {
+  claim (a == b) == a.is_ratio(b.top(), b.bottom())
+
+  divisors.gcd_scales(a.top(), a.bottom(), b.bottom())
+  divisors.gcd_scales(b.top(), b.bottom(), a.bottom())
+  a.numerator.equals_by_value(b.numerator)
+  a.denominator.equals_by_value(b.denominator)
 }
 
 pub fn Fraction.whole(take number: Integer) -> Fraction {
@@ -32,21 +44,24 @@ pub fn Fraction.reduced(numerator: Integer, denominator: Integer) -> Fraction {
   proved require denominator.value() != 0
   claim result.is_ratio(numerator.value(), denominator.value())
 
-  common = numerator.magnitude.gcd(denominator.magnitude)
-  divisor = Integer.from_sign_and_magnitude(denominator.negative, common)
+  common = divisors.greatest_common(numerator.magnitude, denominator.magnitude)
+  proof divisors.gcd_divides(numerator.magnitude.value(), denominator.magnitude.value())
+  top = exact_quotient(numerator.magnitude, common)
+  bottom = exact_quotient(denominator.magnitude, common)
+  proof divisors.gcd_scales(top.value(), bottom.value(), common.value())
+  proof divisors.signs_are_ignored(-top.value(), bottom.value())
+  prove gcd(top.value(), bottom.value()) == 1
   Fraction {
-    numerator: exact_quotient(numerator, divisor),
-    denominator: exact_quotient(denominator, divisor),
+    numerator: Integer.from_sign_and_magnitude(numerator.negative != denominator.negative, top),
+    denominator: bottom.to_integer(),
   }
 }
 
-// The library's gcd isn't proved, so this checks that it divides evenly.
-fn exact_quotient(number: Integer, divisor: Integer) -> Integer {
-  claim divisor.value() != 0 and result.value() * divisor.value() == number.value()
+fn exact_quotient(number: Nat, divisor: Nat) -> Nat {
+  proved require divisor.value() > 0 and number.value() % divisor.value() == 0
+  claim result.value() * divisor.value() == number.value()
 
-  division = number.div_rem_floor(divisor) else panic("a common divisor isn't zero")
-  if not division.remainder.is_zero() { panic("a common divisor leaves no remainder") }
-  division.quotient
+  (number.div_rem(divisor) else panic("a common divisor isn't zero")).quotient
 }
 
 pub fn Fraction.is_zero(self) -> Bool { @numerator.is_zero() }
@@ -54,6 +69,7 @@ pub fn Fraction.is_negative(self) -> Bool { @numerator.compare(Integer.from_int(
 pub fn Fraction.is_whole(self) -> Bool { @denominator.to_int() == 1 }
 
 pub fn Fraction.abs(self) -> Fraction {
+  proof divisors.signs_are_ignored(@top(), @bottom())
   Fraction { numerator: @numerator.abs(), denominator: @denominator }
 }
 
