@@ -3,6 +3,8 @@ import ./fraction { Fraction }
 import ./operator { Operator }
 import ./rounding { Rounding }
 
+part proofs/calculation
+
 // `step` holds the position of an earlier step in the same list.
 pub type Operand = given(Fraction) | step(Size)
 
@@ -43,7 +45,7 @@ spec fn Row.is_right(self) -> Bool {
     and if @rounding is some(rounding) { rounding.turns(@exact, @kept) } else { @kept == @exact }
 }
 
-spec fn carries_out(step: Step, rows: [Row], at: Int) -> Bool {
+pub spec fn carries_out(step: Step, rows: [Row], at: Int) -> Bool {
   0 <= at < rows.size
     and rows[at].number == step.number
     and rows[at].operator == step.operator
@@ -57,24 +59,44 @@ pub spec fn is_working_of(steps: [Step], rows: [Row]) -> Bool {
   rows.size == steps.size and every at in 0..steps.size { carries_out(steps[at], rows, at) }
 }
 
+pub spec fn rounds_by(rows: [Row], roundings: [Rounding?]) -> Bool {
+  rows.size <= roundings.size and every at in 0..rows.size { rows[at].rounding == roundings[at] }
+}
+
 // Carries out the steps, each followed by its rounding, if it has one.
 pub fn work_out(steps: [Step], roundings: [Rounding?]) -> List<Row> {
   require roundings.size == steps.size
-  claim if succeeds { is_working_of(steps, result) }
   claim if succeeds {
-    every at in 0..steps.size { result[at].rounding == roundings[at] }
+    is_working_of(steps, result) and rounds_by(result, roundings)
+  }
+
+  // It fails only if there is no such working.
+  claim if fails {
+    every other: List<Row> {
+      not (is_working_of(steps, other) and rounds_by(other, roundings))
+    }
   }
 
   var rows = List<Row>()
   for at, Step { number, operator, .. } in steps {
-    invariant rows.size == at
+    invariant rows.size == at and rounds_by(rows, roundings)
 
     // A row refers only to earlier ones, so adding another leaves it right.
     invariant every done in 0..at { carries_out(steps[done], rows, done) }
 
     left = steps[at].left.value(rows)
     right = steps[at].right.value(rows)
-    exact = operator.apply(left, right) else fail DivisionByZero { step_number: number }
+    exact = operator.apply(left, right) else {
+      prove every other: List<Row> {
+        not (is_working_of(steps, other) and rounds_by(other, roundings))
+      } by {
+        workings_agree(steps, rows, other, at)
+        prove carries_out(steps[at], other, at)
+      }
+
+      fail DivisionByZero { step_number: number }
+    }
+
     kept = if roundings[at] is some(rounding) { rounding.apply(exact) } else { exact }
     rows.push(Row { number, left, operator, right, exact, rounding: roundings[at], kept })
   }
@@ -92,6 +114,11 @@ pub fn work_out_exactly(steps: [Step]) -> List<Row> {
 
 // The steps that lead to one answer.
 pub data Calculation { steps: List<Step>, answer: Operand }
+
+// Whether the rows are a correct working of the calculation, and end in the figure.
+pub spec fn reproduces(rows: [Row], task: Calculation, figure: Fraction) -> Bool {
+  is_working_of(task.steps, rows) and task.answer.stands_for(figure, rows, rows.size)
+}
 
 // Picks out the steps that `answer` depends on. They keep their numbers.
 pub fn leading_to(answer: Operand, steps: [Step]) -> Calculation {

@@ -27,6 +27,15 @@ pub proof fn equals_by_value(a: Fraction, b: Fraction) {
   a.denominator.equals_by_value(b.denominator)
 }
 
+pub proof fn ratio_is_unique(a: Fraction, b: Fraction, top: Int, bottom: Int) {
+  require a.is_ratio(top, bottom), b.is_ratio(top, bottom)
+  claim a == b
+
+  prove a.top() * b.bottom() * bottom == b.top() * a.bottom() * bottom
+
+  equals_by_value(a, b)
+}
+
 pub fn Fraction.whole(take number: Integer) -> Fraction {
   claim result.top() == number.value() and result.bottom() == 1
 

@@ -18,6 +18,18 @@ pub spec fn Operator.gives(self, a: Fraction, b: Fraction, answer: Fraction) -> 
   }
 }
 
+pub proof fn Operator.has_one_answer(self, a: Fraction, b: Fraction, x: Fraction, y: Fraction) {
+  require @gives(a, b, x), @gives(a, b, y)
+  claim x == y
+
+  (left, right) = (a.top() * b.bottom(), b.top() * a.bottom())
+  bottom = a.bottom() * b.bottom()
+  if self is :plus { fraction.ratio_is_unique(x, y, left + right, bottom) }
+  if self is :minus { fraction.ratio_is_unique(x, y, left - right, bottom) }
+  if self is :times { fraction.ratio_is_unique(x, y, a.top() * b.top(), bottom) }
+  if self is :divided_by { fraction.ratio_is_unique(x, y, left, right) }
+}
+
 pub fn Operator.apply(self, a: Fraction, b: Fraction) -> Fraction? {
   claim (result is none) == (self is :divided_by and b.top() == 0)
   claim if result is some(answer) { @gives(a, b, answer) }

@@ -39,6 +39,13 @@ pub spec fn Rounding.turns(self, value: Fraction, kept: Fraction) -> Bool {
   kept.is_ratio(@units_kept(value) * @unit.size.top(), @unit.size.bottom())
 }
 
+pub proof fn Rounding.has_one_result(self, value: Fraction, a: Fraction, b: Fraction) {
+  require @turns(value, a), @turns(value, b)
+  claim a == b
+
+  fraction.ratio_is_unique(a, b, @units_kept(value) * @unit.size.top(), @unit.size.bottom())
+}
+
 pub fn Rounding.apply(self, value: Fraction) -> Fraction {
   claim @turns(value, result)
 

@@ -1,5 +1,5 @@
 // Decides whether rounding explains an author's figure.
-import ./calculation { Calculation, DivisionByZero, Row }
+import ./calculation { Calculation, DivisionByZero, Row, reproduces, rounds_by }
 import ./fraction { Fraction }
 import ./rounding { Method, Rounding, Unit }
 import ./search
@@ -36,20 +36,34 @@ pub fn answer_by_habit(rounding: Rounding, task: Calculation) -> Fraction? {
   task.answer.value(rows)
 }
 
-// Whether the rows are a correct working of the calculation, and end in the figure.
-spec fn reproduces(rows: [Row], task: Calculation, figure: Fraction) -> Bool {
-  calculation.is_working_of(task.steps, rows) and task.answer.stands_for(figure, rows, rows.size)
-}
-
 // Returns the working, if these roundings lead to the figure.
 fn replay(roundings: [Rounding?], task: Calculation, figure: Fraction) -> List<Row>? {
-  claim if result is some(rows) { reproduces(rows, task, figure) }
+  claim if result is some(rows) {
+    reproduces(rows, task, figure) and rounds_by(rows, roundings)
+  } else {
+    every rows: List<Row> {
+      not (reproduces(rows, task, figure) and rounds_by(rows, roundings))
+    }
+  }
 
   rows = calculation.work_out(task.steps, roundings) catch DivisionByZero { .. } { return none }
+  prove every other: List<Row> {
+    if reproduces(other, task, figure) and rounds_by(other, roundings) {
+      reproduces(rows, task, figure)
+    }
+  } by {
+    calculation.workings_agree(task.steps, rows, other, rows.size)
+  }
+
   if task.answer.value(rows) == figure { rows } else { none }
 }
 
 pub fn judge(task: Calculation, figure: Fraction, units: [Unit], work_limit: Int) -> Verdict {
+  // A figure is called exact just when the calculation gives it without any rounding.
+  claim (result is :exact) == any rows: List<Row> {
+    reproduces(rows, task, figure) and rows.all(row => row.rounding is none)
+  }
+
   claim if result is :explained(working) { reproduces(working, task, figure) }
 
   unrounded = List<Rounding?>.filled(task.steps.size, none)
