@@ -1,15 +1,35 @@
 // Looks for the fewest roundings that turn a calculation's answer into a given figure.
 //
-// It only proposes. The module verdict works a proposal out again before anything is called
-// explained.
-import ./calculation { Calculation, Operand }
+// It's proved to miss nothing. What it finds is only a proposal, which the module verdict works out
+// again before anything is called explained.
+import ./calculation { Calculation, Operand, Row }
 import ./fraction { Fraction }
 import ./rounding { Rounding }
+
+part proofs/search
 
 pub type Outcome =
   | found(List<Rounding?>)  // what's done after each step
   | impossible
   | stopped(untried_from: Int)  // every sequence with fewer roundings than this has been tried
+
+// Whether the rows are a correct working that ends in the figure, and rounds only as allowed.
+pub spec fn explains(
+  rows: [Row],
+  task: Calculation,
+  figure: Fraction,
+  allowed: [Rounding],
+) -> Bool {
+  calculation.reproduces(rows, task, figure)
+    and every row in rows { is_among(row.rounding, allowed) }
+}
+
+pub spec fn is_among(choice: Rounding?, allowed: [Rounding]) -> Bool {
+  if choice is some(rounding) { allowed.has(rounding) } else { true }
+}
+
+// A rounding that changes nothing doesn't count.
+pub spec fn rounding_count(rows: [Row]) -> Int { rows.count(row => row.kept != row.exact) }
 
 type OutOfWork {}
 
@@ -39,11 +59,37 @@ fn value_of(operand: Operand, values: [Fraction]) -> read Fraction {
 // Works exactly from step `first` on. Returns how many steps then have a value, which is all of
 // them unless one divides by zero.
 fn Search.work_from(edit self, first: Int) -> Int {
+  proved require 0 <= first <= @values.size and @values.size == @calculation.steps.size
+  claim if succeeds {
+    first <= result <= @values.size and @values[..first] == old @values[..first]
+  }
+
+  claim if succeeds {
+    every rows: List<Row> {
+      if (old self).can_reach(rows, first) {
+        @is_on_track(rows, first, result)
+          and (result == @values.size or next_rounded(rows, first) < result)
+      }
+    }
+  }
+
   for at in first..@values.size {
+    invariant @values[..first] == old @values[..first]
+    invariant every rows: List<Row> {
+      if (old self).can_reach(rows, first) { @is_on_track(rows, first, at) }
+    }
+
     @spend()
     step = @calculation.steps[at]
     value = step.operator.apply(value_of(step.left, @values), value_of(step.right, @values))
       else return at
+    prove every rows: List<Row> {
+      if @can_reach(rows, at) { rows[at].exact == value }
+    } by {
+      prove calculation.carries_out(step, rows, at)
+      step.operator.has_one_answer(rows[at].left, rows[at].right, rows[at].exact, value)
+    }
+
     @values[at] = value
   }
 
@@ -52,20 +98,58 @@ fn Search.work_from(edit self, first: Int) -> Int {
 
 // Tries each way to place `count` more roundings, from step `first` on.
 fn Search.place(edit self, count: Int, first: Int) -> Bool {
+  proved require 0 <= first <= @values.size
+    and @values.size == @calculation.steps.size
+    and count >= 0
+  claim @has_same_goal(old self) and (@has_placed_all or not old @has_placed_all)
+  claim if succeeds { @values[..first] == old @values[..first] }
+  claim if succeeds and not result {
+    every rows: List<Row> {
+      if (old self).can_reach(rows, first) { @has_ruled_out(rows, count, first) }
+    }
+  }
+
   end = @work_from(first)
   if count == 0 {
     @has_placed_all = true
     return end == @values.size and value_of(@calculation.answer, @values) == @figure
   }
 
+  spec unrounded = @values
+
   // Going backward prefers late roundings, which assume the least about the author's working. It
   // also means that the values which a deeper call overwrites are no longer needed.
   for at in reverse first..end {
+    invariant @has_same_goal(old self) and (@has_placed_all or not old @has_placed_all)
+    invariant @values[..at] == unrounded[..at]
+    invariant every rows: List<Row> {
+      if (old self).can_reach(rows, first) and next_rounded(rows, first) >= at {
+        @has_ruled_out(rows, count, first)
+      }
+    }
+
     exact = @values[at]
     var tried: List<Fraction> = [exact]
-    for rounding in @allowed {
+    for done, rounding in @allowed {
+      invariant @has_same_goal(old self) and (@has_placed_all or not old @has_placed_all)
+      invariant @values[..at] == unrounded[..at]
+      invariant has_results(tried, @allowed[..done], exact)
+      invariant every rows: List<Row> {
+        if (old self).can_reach(rows, first)
+            and (next_rounded(rows, first) > at
+              or next_rounded(rows, first) == at and tried.has(rows[at].kept)) {
+          @has_ruled_out(rows, count, first)
+        }
+      }
+
       @spend()
       kept = rounding.apply(exact)
+      prove every other: Fraction {
+        if rounding.turns(exact, other) { other == kept }
+      } by {
+        rounding.has_one_result(exact, kept, other)
+      }
+
       if tried.has(kept) { continue }
       tried.push(kept)
       @values[at] = kept
@@ -87,6 +171,16 @@ pub fn find(
   allowed: [Rounding],
   work_limit: Int,
 ) -> Outcome {
+  claim every rows: List<Row> {
+    if explains(rows, calculation, figure, allowed) {
+      match result {
+        :found(_) => true
+        :impossible => false
+        :stopped(untried_from) => rounding_count(rows) >= untried_from
+      }
+    }
+  }
+
   size = calculation.steps.size
   var search = Search {
     calculation,
@@ -98,6 +192,14 @@ pub fn find(
   }
 
   for count in 0..=size {
+    invariant search.values.size == size
+      and search.calculation == calculation
+      and search.figure == figure
+      and search.allowed == allowed
+    invariant every rows: List<Row> {
+      if explains(rows, calculation, figure, allowed) { rounding_count(rows) >= count }
+    }
+
     search.has_placed_all = false
     is_found = search.place(count, 0) catch OutOfWork {} { return :stopped(count) }
     if is_found { return :found(search.chosen) }

@@ -12,6 +12,8 @@ pub type Verdict =
 
 // Truncating and then rounding, for each unit in turn.
 pub fn roundings_to(units: [Unit]) -> List<Rounding> {
+  claim every rounding: Rounding { result.has(rounding) == units.has(rounding.unit) }
+
   var roundings = List<Rounding>()
   for unit in units {
     for method in Method.all { roundings.push(Rounding { method, unit }) }
@@ -58,6 +60,14 @@ fn replay(roundings: [Rounding?], task: Calculation, figure: Fraction) -> List<R
   if task.answer.value(rows) == figure { rows } else { none }
 }
 
+// Whether the rows reproduce the figure, and each one is kept, or else truncated or rounded to one
+// of the units.
+pub spec fn explains(rows: [Row], task: Calculation, figure: Fraction, units: [Unit]) -> Bool {
+  reproduces(rows, task, figure) and every row in rows {
+    if row.rounding is some(rounding) { units.has(rounding.unit) }
+  }
+}
+
 pub fn judge(task: Calculation, figure: Fraction, units: [Unit], work_limit: Int) -> Verdict {
   // A figure is called exact just when the calculation gives it without any rounding.
   claim (result is :exact) == any rows: List<Row> {
@@ -65,6 +75,17 @@ pub fn judge(task: Calculation, figure: Fraction, units: [Unit], work_limit: Int
   }
 
   claim if result is :explained(working) { reproduces(working, task, figure) }
+
+  // A figure is called not explained only if there is no explanation.
+  claim if result is :not_explained {
+    every rows: List<Row> { not explains(rows, task, figure, units) }
+  }
+
+  claim if result is :undecided(untried_from) {
+    every rows: List<Row> {
+      if explains(rows, task, figure, units) { search.rounding_count(rows) >= untried_from }
+    }
+  }
 
   unrounded = List<Rounding?>.filled(task.steps.size, none)
   if replay(unrounded, task, figure) is not none { return :exact }
