@@ -31,6 +31,8 @@ pub spec fn is_among(choice: Rounding?, allowed: [Rounding]) -> Bool {
 // A rounding that changes nothing doesn't count.
 pub spec fn rounding_count(rows: [Row]) -> Int { rows.count(row => row.kept != row.exact) }
 
+pub spec fn choice_count(chosen: [Rounding?]) -> Int { chosen.count(choice => choice is not none) }
+
 type OutOfWork {}
 
 // `values` and `chosen` have an entry for each step, and hold the sequence that's being tried.
@@ -100,12 +102,23 @@ fn Search.work_from(edit self, first: Int) -> Int {
 fn Search.place(edit self, count: Int, first: Int) -> Bool {
   proved require 0 <= first <= @values.size
     and @values.size == @calculation.steps.size
+    and @chosen.size == @values.size
     and count >= 0
+  proved require every at in first..@chosen.size { @chosen[at] is none }
   claim @has_same_goal(old self) and (@has_placed_all or not old @has_placed_all)
   claim if succeeds { @values[..first] == old @values[..first] }
   claim if succeeds and not result {
     every rows: List<Row> {
       if (old self).can_reach(rows, first) { @has_ruled_out(rows, count, first) }
+    }
+  }
+
+  // It adds at most `count` roundings, all of them allowed, and takes them back if they don't help.
+  claim if succeeds {
+    if result {
+      adds_at_most(count, old @chosen, @chosen, @allowed)
+    } else {
+      @chosen == old @chosen
     }
   }
 
@@ -128,11 +141,14 @@ fn Search.place(edit self, count: Int, first: Int) -> Bool {
       }
     }
 
+    invariant @chosen == old @chosen
+
     exact = @values[at]
     var tried: List<Fraction> = [exact]
     for done, rounding in @allowed {
       invariant @has_same_goal(old self) and (@has_placed_all or not old @has_placed_all)
       invariant @values[..at] == unrounded[..at]
+      invariant @chosen == (old @chosen).with_item_at(at, @chosen[at])
       invariant has_results(tried, @allowed[..done], exact)
       invariant every rows: List<Row> {
         if (old self).can_reach(rows, first)
@@ -171,10 +187,14 @@ pub fn find(
   allowed: [Rounding],
   work_limit: Int,
 ) -> Outcome {
+  claim if result is :found(chosen) {
+    every choice in chosen { is_among(choice, allowed) }
+  }
+
   claim every rows: List<Row> {
     if explains(rows, calculation, figure, allowed) {
       match result {
-        :found(_) => true
+        :found(chosen) => rounding_count(rows) >= choice_count(chosen)
         :impossible => false
         :stopped(untried_from) => rounding_count(rows) >= untried_from
       }
@@ -192,6 +212,7 @@ pub fn find(
   }
 
   for count in 0..=size {
+    invariant search.chosen.size == size and search.chosen.all(choice => choice is none)
     invariant search.values.size == size
       and search.calculation == calculation
       and search.figure == figure

@@ -2,7 +2,7 @@
 import ./calculation { Calculation, DivisionByZero, Row, reproduces, rounds_by }
 import ./fraction { Fraction }
 import ./rounding { Method, Rounding, Unit }
-import ./search
+import ./search { rounding_count }
 
 pub type Verdict =
   | exact
@@ -28,6 +28,17 @@ fn at_every_step(rounding: Rounding, task: Calculation) -> List<Rounding?> {
 
 // The answer of an author who always rounds in the same way, or none if that divides by zero.
 pub fn answer_by_habit(rounding: Rounding, task: Calculation) -> Fraction? {
+  claim if result is some(answer) {
+    any rows: List<Row> {
+      reproduces(rows, task, answer) and rows.all(row => row.rounding == rounding)
+    }
+  } else {
+    every rows: List<Row> {
+      not (calculation.is_working_of(task.steps, rows)
+        and rows.all(row => row.rounding == rounding))
+    }
+  }
+
   rows = calculation.work_out(
     task.steps,
     at_every_step(rounding, task),
@@ -41,7 +52,9 @@ pub fn answer_by_habit(rounding: Rounding, task: Calculation) -> Fraction? {
 // Returns the working, if these roundings lead to the figure.
 fn replay(roundings: [Rounding?], task: Calculation, figure: Fraction) -> List<Row>? {
   claim if result is some(rows) {
-    reproduces(rows, task, figure) and rounds_by(rows, roundings)
+    reproduces(rows, task, figure)
+      and rounds_by(rows, roundings)
+      and rounding_count(rows) <= search.choice_count(roundings)
   } else {
     every rows: List<Row> {
       not (reproduces(rows, task, figure) and rounds_by(rows, roundings))
@@ -68,13 +81,24 @@ pub spec fn explains(rows: [Row], task: Calculation, figure: Fraction, units: [U
   }
 }
 
+spec fn is_habit(rows: [Row]) -> Bool {
+  every row in rows { row.rounding == rows[0].rounding }
+}
+
 pub fn judge(task: Calculation, figure: Fraction, units: [Unit], work_limit: Int) -> Verdict {
   // A figure is called exact just when the calculation gives it without any rounding.
   claim (result is :exact) == any rows: List<Row> {
     reproduces(rows, task, figure) and rows.all(row => row.rounding is none)
   }
 
-  claim if result is :explained(working) { reproduces(working, task, figure) }
+  claim if result is :explained(working) { explains(working, task, figure, units) }
+
+  // The explanation has the fewest roundings, unless it rounds in the same way at every step.
+  claim if result is :explained(working) and not is_habit(working) {
+    every rows: List<Row> {
+      if explains(rows, task, figure, units) { rounding_count(rows) >= rounding_count(working) }
+    }
+  }
 
   // A figure is called not explained only if there is no explanation.
   claim if result is :not_explained {
@@ -83,7 +107,7 @@ pub fn judge(task: Calculation, figure: Fraction, units: [Unit], work_limit: Int
 
   claim if result is :undecided(untried_from) {
     every rows: List<Row> {
-      if explains(rows, task, figure, units) { search.rounding_count(rows) >= untried_from }
+      if explains(rows, task, figure, units) { rounding_count(rows) >= untried_from }
     }
   }
 

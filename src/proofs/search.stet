@@ -50,6 +50,7 @@ spec fn Search.has_same_goal(self, other: Search) -> Bool {
     and @figure == other.figure
     and @allowed == other.allowed
     and @values.size == other.values.size
+    and @chosen.size == other.chosen.size
 }
 
 // Whether `tried` has what each of the roundings makes of the value.
@@ -59,4 +60,11 @@ spec fn has_results(tried: [Fraction], roundings: [Rounding], value: Fraction) -
       if rounding.turns(value, kept) { tried.has(kept) }
     }
   }
+}
+
+// Whether `now` has at most `count` more roundings than `was`, and each new one is allowed.
+spec fn adds_at_most(count: Int, was: [Rounding?], now: [Rounding?], allowed: [Rounding]) -> Bool {
+  now.size == was.size
+    and choice_count(now) <= choice_count(was) + count
+    and every at in 0..now.size { now[at] == was[at] or is_among(now[at], allowed) }
 }
