@@ -106,7 +106,8 @@ pub fn work_out(steps: [Step], roundings: [Rounding?]) -> List<Row> {
 
 pub fn work_out_exactly(steps: [Step]) -> List<Row> {
   claim if succeeds {
-    is_working_of(steps, result) and result.all(row => row.kept == row.exact)
+    is_working_of(steps, result)
+      and result.all(row => row.rounding is none and row.kept == row.exact)
   }
 
   work_out(steps, List<Rounding?>.filled(steps.size, none))
@@ -120,15 +121,54 @@ pub spec fn reproduces(rows: [Row], task: Calculation, figure: Fraction) -> Bool
   is_working_of(task.steps, rows) and task.answer.stands_for(figure, rows, rows.size)
 }
 
+// Whether the steps count on from `earlier` others, as a worksheet's do from none.
+pub spec fn is_numbered(steps: [Step], earlier: Int) -> Bool {
+  every at in 0..steps.size { steps[at].number == earlier + at + 1 }
+}
+
+// Whether this operand of the picked steps is the same quantity as a worksheet's `original`, or the
+// result of the step with the same number.
+spec fn Operand.matches(self, original: Operand, picked: [Step]) -> Bool {
+  match original {
+    :given(_) => self == original
+    :step(was) => self is :step(at) and at < picked.size and picked[at].number == was + 1
+  }
+}
+
+spec fn Step.is_from(self, steps: [Step], picked: [Step]) -> Bool {
+  steps.get(@number - 1) is some(original)
+    and @operator == original.operator
+    and @left.matches(original.left, picked)
+    and @right.matches(original.right, picked)
+}
+
+// Whether this is the worksheet's own calculation of `answer`, with each step once and in order.
+pub spec fn Calculation.is_picked_from(self, answer: Operand, steps: [Step]) -> Bool {
+  @answer.matches(answer, @steps)
+    and (every step in @steps { step.is_from(steps, @steps) })
+    and every later in 0..@steps.size {
+      every at in 0..later { @steps[at].number < @steps[later].number }
+    }
+}
+
 // Picks out the steps that `answer` depends on. They keep their numbers.
 pub fn leading_to(answer: Operand, steps: [Step]) -> Calculation {
+  proved require is_numbered(steps, 0)
+  claim result.is_picked_from(answer, steps)
+
   var needed = Set<Size>(), pending: List<Operand> = [answer]
   while pending.pop() is some(operand) {
     if operand is :step(at) and needed.add(at) { pending.extend([steps[at].left, steps[at].right]) }
   }
 
   var picked = List<Step>(), new_positions = Map<Size, Size>()
-  for at in needed.keys().sorted() {
+  positions = needed.keys().sorted()
+  for done, at in positions {
+    invariant picked.size == done
+    invariant every index in 0..done { picked[index].number == positions[index] + 1 }
+    invariant every was, now in new_positions { now < done and picked[now].number == was + 1 }
+    invariant every index in 0..done { picked[index].is_from(steps, picked) }
+
     step = steps[at]
     new_positions[at] = picked.size
     picked.push(Step {

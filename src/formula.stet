@@ -20,6 +20,7 @@ type Parser {
   quantities: List<Quantity> = [],
   steps: List<Step> = [],
 }
+  claim calculation.is_numbered(@steps, @earlier_steps)
 
 fn Parser.next_is(self, kind: tokens.Kind) -> Bool { @words.get(@at)?.kind == kind }
 
@@ -69,6 +70,8 @@ pub fn parse(
   names: Map<Text, Operand>,
   earlier_steps: Size,
 ) -> Formula {
+  claim if succeeds { calculation.is_numbered(result.steps, earlier_steps) }
+
   var parser = Parser { words, earlier_steps }
   loop {
     var operand = parser.take_operand(vocabulary, names)

@@ -105,6 +105,18 @@ fn Page.add_explanation(edit self, working: [Row], answer: Operand) {
 }
 
 fn Page.add_figure(edit self, figure: Quantity, answer: Operand) {
+  // What's judged is this figure, by the worksheet's own calculation and units.
+  claim before verdict.judge(judged, value, units, _) {
+    judged.is_picked_from(answer, old @sheet.steps)
+      and value == figure.value
+      and units == old @sheet.units
+  }
+
+  // The only explanation that's shown is the one in the verdict.
+  claim before Page.add_explanation(_, shown, _) {
+    last verdict.judge returned :explained(found) and shown == found
+  }
+
   task = calculation.leading_to(answer, @sheet.steps)
   exact = answer.value(@sheet.rows)
 
@@ -134,6 +146,8 @@ fn Page.add_figure(edit self, figure: Quantity, answer: Operand) {
 
 // `work_limit` is how many operations the search may spend on each of the author's figures.
 pub fn write(sheet: Worksheet, vocabulary: Vocabulary, work_limit: Int) -> Text {
+  claim never uses Page.add_explanation except [Page.add_figure]
+
   var page = Page { sheet, vocabulary, work_limit }
   if sheet.title is some(title) {
     page.line(title)

@@ -133,3 +133,38 @@ pub fn judge(task: Calculation, figure: Fraction, units: [Unit], work_limit: Int
     }
   }
 }
+
+// However an author works through a whole worksheet, rounding to its units, the figure that results
+// is never called not explained. If nothing was rounded, it's the only figure that's called exact.
+pub proof fn is_fair_to_author(
+  whole: Calculation,
+  task: Calculation,
+  rows: [Row],
+  figure: Fraction,
+  other: Fraction,
+  units: [Unit],
+  work_limit: Int,
+) {
+  require calculation.is_numbered(whole.steps, 0), explains(rows, whole, figure, units)
+
+  require task.is_picked_from(whole.answer, whole.steps)
+  claim if judge(task, figure, units, work_limit) returns verdict { verdict is not :not_explained }
+  claim if rows.all(row => row.rounding is none)
+      and judge(task, other, units, work_limit) returns verdict {
+    (verdict is :exact) == (other == figure)
+  }
+
+  calculation.picking_keeps_working(task, whole, rows, figure)
+  picked = task.rows_from(rows)
+  prove explains(picked, task, figure, units)
+  if rows.all(row => row.rounding is none) {
+    prove picked.all(row => row.rounding is none)
+    prove every exact: List<Row> {
+      if reproduces(exact, task, other) and exact.all(row => row.rounding is none) {
+        other == figure
+      }
+    } by {
+      calculation.workings_agree(task.steps, picked, exact, picked.size)
+    }
+  }
+}

@@ -22,14 +22,17 @@ pub type Entry =
 
 pub type Item = note(Text) | formula(heading: Text, Formula) | figure(Quantity, answer: Operand)
 
-// `rows` has the exact working of `steps`.
-pub data Worksheet {
-  title: Text?,
-  units: List<Unit>,
-  items: List<Item>,
-  steps: List<Step>,
-  rows: List<Row>,
+pub type Worksheet {
+  pub readonly title: Text?,
+  pub readonly units: List<Unit>,
+  pub readonly items: List<Item>,
+  pub readonly steps: List<Step>,
+  pub readonly rows: List<Row>,
 }
+  claim calculation.is_numbered(@steps, 0)
+  // The rows are the exact working of the steps.
+  claim calculation.is_working_of(@steps, @rows)
+  claim @rows.all(row => row.rounding is none and row.kept == row.exact)
 
 pub fn entry_of(line: Str) -> Entry {
   content = unicode.trim(problems.without_comment(line))
@@ -63,6 +66,7 @@ type Reader {
   names: Map<Text, Operand> = Map(),
   latest: Operand? = none,
 }
+  claim calculation.is_numbered(@steps, 0)
 
 fn Reader.report(edit self, take message: Text) { @problems.push(Problem { line: @line, message }) }
 
@@ -182,9 +186,6 @@ fn usual_units(vocabulary: Vocabulary) -> List<Unit> {
 }
 
 pub fn from_entries(entries: [Entry], vocabulary: Vocabulary) -> Worksheet {
-  claim if succeeds { calculation.is_working_of(result.steps, result.rows) }
-  claim if succeeds { result.rows.all(row => row.kept == row.exact) }
-
   var reader = Reader { vocabulary }
   for entry in entries { reader.add(entry) }
   if not reader.problems.is_empty() { fail Problems { list: reader.problems } }

@@ -18,3 +18,31 @@ pub proof fn workings_agree(steps: [Step], rows: [Row], other: [Row], done: Int)
     if row.rounding is some(how) { how.has_one_result(row.exact, row.kept, other[at].kept) }
   }
 }
+
+// The rows of a worksheet's working that belong to the picked steps.
+pub spec fn Calculation.rows_from(self, rows: [Row]) -> [Row] {
+  require every step in @steps { 1 <= step.number <= rows.size }
+
+  @steps.map(step => rows[step.number - 1])
+}
+
+// However a whole worksheet is worked, the picked steps can be worked in that way to the same
+// answer.
+pub proof fn picking_keeps_working(
+  task: Calculation,
+  whole: Calculation,
+  rows: [Row],
+  figure: Fraction,
+) {
+  require is_numbered(whole.steps, 0), task.is_picked_from(whole.answer, whole.steps)
+  require reproduces(rows, whole, figure)
+  claim reproduces(task.rows_from(rows), task, figure)
+
+  prove every at in 0..task.steps.size {
+    carries_out(task.steps[at], task.rows_from(rows), at)
+  } by {
+    was = task.steps[at].number - 1
+    prove task.steps[at].is_from(whole.steps, task.steps)
+    prove carries_out(whole.steps[was], rows, was)
+  }
+}
