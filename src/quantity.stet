@@ -5,13 +5,63 @@ import ./problems { Mistake }
 import ./tokens { Token }
 import ./vocabulary { Meaning, Vocabulary }
 
+part proofs/quantity
+
 // `text` is how the member wrote it.
 pub data Quantity { text: Text, value: Fraction }
+
+// The number that all of these words make, if they make one.
+spec fn number_in(words: [Token]) -> Int? {
+  match words.map(word => word.kind) {
+    [:number(n)] => n.value()
+    [:number(n), :thousands] => 1000 * n.value()
+    [:number(n), :thousands, :number(rest)] if rest.value() < 1000 =>
+      1000 * n.value() + rest.value()
+    else => none
+  }
+}
+
+// The size of a singular, or of a plural with its count on either side, in smallest parts.
+spec fn part_in(words: [Token]) -> Int? {
+  if words.is_empty() { return none }
+  end = words.size - 1
+  match (words[0].kind, words[end].kind) {
+    (:part(part), _) if not part.is_plural and end == 0 => part.size
+    (:part(part), _) if part.is_plural => part.size * try number_in(words[1..])
+    (_, :part(part)) if part.is_plural => part.size * try number_in(words[..end])
+    else => none
+  }
+}
+
+// Whether the words can be cut into a whole number and then parts, with none left over, that come
+// to `size` smallest parts.
+spec fn come_to(words: [Token], size: Int, whole_size: Int) -> Bool {
+  decreases words.size
+
+  if words.is_empty() { return size == 0 }
+  (number_in(words) is some(whole) and size == whole * whole_size) or any cut in 0..words.size {
+    part_in(words[cut..]) is some(part) and come_to(words[..cut], size - part, whole_size)
+  }
+}
+
+// Whether the words are a quantity, and every one of them counts toward this value.
+pub spec fn reads_as(words: [Token], value: Fraction, vocabulary: Vocabulary) -> Bool {
+  opaque
+
+  size = value.top() * vocabulary.whole_size / value.bottom()
+  not words.is_empty()
+    and value.is_ratio(size, vocabulary.whole_size)
+    and come_to(words, size, vocabulary.whole_size)
+}
 
 pub fn can_contain(token: Token) -> Bool { token.kind is :number(_) | :thousands | :part(_) }
 
 // Reads the number at `at`, if there is one, as in "XII" or "XXVIII milia DCCC".
 fn take_number(words: [Token], edit at: Int) -> Integer? {
+  proved require 0 <= at <= words.size
+  claim old at <= at <= words.size
+  claim if result is some(n) { number_in(words[old at..at]) == n.value() } else { at == old at }
+
   :number(first) = (try words.get(at)).kind else return none
   at += 1
   if words.get(at)?.kind is not some(:thousands) { return first }
@@ -45,6 +95,13 @@ fn take_part(
   is_count_first: Bool,
   vocabulary: Vocabulary,
 ) -> Fraction {
+  proved require 0 <= at < words.size
+  claim if succeeds {
+    old at < at <= words.size
+      and part_in(words[old at..at]) is some(size)
+      and result.is_ratio(size, vocabulary.whole_size)
+  }
+
   first = words[at]
   var count: Integer? = none
   if is_count_first { count = take_number(words, edit at) }
@@ -61,7 +118,9 @@ fn take_part(
     message: "\"{word.text}\" needs a count, on the same side as the quantity's other counts",
   }
 
-  part.mul(Fraction.whole(times))
+  product = part.mul(Fraction.whole(times))
+  proof sizes_multiply(part, times.value(), product, meaning.size, vocabulary.whole_size)
+  product
 }
 
 fn misplaced(word: Token) -> Mistake {
@@ -75,6 +134,9 @@ fn misplaced(word: Token) -> Mistake {
 }
 
 pub fn parse(words: [Token], vocabulary: Vocabulary) -> Quantity {
+  claim if succeeds { reads_as(words, result.value, vocabulary) }
+  claim if succeeds { result.text == words.map(word => word.text).join(" ") }
+
   if words.is_empty() { fail Mistake { message: "expected a quantity" } }
   is_count_first = counts_come_first(words)
 
@@ -87,8 +149,19 @@ pub fn parse(words: [Token], vocabulary: Vocabulary) -> Quantity {
     }
   }
 
+  spec var size = value.top() * vocabulary.whole_size
   while at < words.size {
-    value = value.add(take_part(words, edit at, is_count_first, vocabulary))
+    invariant 0 <= at <= words.size
+    invariant value.is_ratio(size, vocabulary.whole_size)
+    invariant come_to(words[..at], size, vocabulary.whole_size)
+
+    spec (cut, before) = (at, value)
+    part = take_part(words, edit at, is_count_first, vocabulary)
+    value = value.add(part)
+    spec part_size = part_in(words[cut..at]) else 0
+    proof sizes_add(before, part, value, size, part_size, vocabulary.whole_size)
+    prove words[..at][cut..] == words[cut..at] and words[..at][..cut] == words[..cut]
+    spec size += part_size
   }
 
   Quantity { text: words.map(word => word.text).join(" "), value }

@@ -54,3 +54,9 @@ test "whatever is written in named parts reads back as the same value" {
     }
   }
 }
+
+test "a number below a thousand after milia belongs to it, even before a plural" {
+  expect value("II milia IV unciae") == "167"
+  expect value("II milia CMXCIX") == "2999"
+  expect value("II milia MCC unciae") == "2100"
+}
