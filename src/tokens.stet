@@ -30,18 +30,42 @@ table sign_kind(character: Char) -> Kind? {
   else       => none
 }
 
-// Only spaces are dropped. Other punctuation stays in its word, which is then unknown.
+// Punctuation other than a sign stays in its word, which is then unknown.
+fn is_in_word(character: Char) -> Bool { not character.is_space() and sign_kind(character) is none }
+
+// Each sign by itself, and each run of characters between spaces and signs.
+spec fn words_in(characters: [Char]) -> List<List<Char>> {
+  // Only spaces are dropped.
+  claim result.flat_map(word => word) == characters.filter(character => not character.is_space())
+
+  latest = characters.last() else return []
+  earlier = characters[..characters.size - 1]
+  words = words_in(earlier)
+  if latest.is_space() { return words }
+  if earlier.last() is some(previous)
+      and is_in_word(previous)
+      and is_in_word(latest)
+      and words.last() is some(word) {
+    words[..words.size - 1] + [word + [latest]]
+  } else {
+    words + [[latest]]
+  }
+}
+
 pub fn split(line: Str) -> List<Text> {
-  var spaced = ""
-  for character in unicode.nfc(line).chars {
-    if sign_kind(character) is none {
-      spaced.push_char(character)
-    } else {
-      spaced.add(" {character} ")
-    }
+  claim result.map(word => word.chars.remaining()) == words_in(unicode.nfc(line).char_list())
+
+  characters = unicode.nfc(line).char_list()
+  var words = List<Text>()
+  for at, character in characters {
+    invariant words.map(word => word.chars.remaining()) == words_in(characters[..at])
+
+    if character.is_space() { continue }
+    if not (at > 0 and is_in_word(characters[at - 1]) and is_in_word(character)) { words.push("") }
+    words[words.size - 1].push_char(character)
   }
 
-  unicode.words(spaced).map(word => "{word}")
+  words
 }
 
 // Returns none for an unknown word.

@@ -34,7 +34,30 @@ pub type Worksheet {
   claim calculation.is_working_of(@steps, @rows)
   claim @rows.all(row => row.rounding is none and row.kept == row.exact)
 
+// Whether the text begins with this label, in either case, and then a colon.
+spec fn has_label(text: Str, label: Str) -> Bool {
+  text.cut(':') is (first, some(_)) and unicode.trim(first).lower_ascii() == label
+}
+
 pub fn entry_of(line: Str) -> Entry {
+  spec written = unicode.trim(line.cut('#').0)
+
+  // Unless its label is unknown, a line loses only its comment, its label or "=", and spaces.
+  claim match result {
+    :blank => written.is_empty()
+    :title(text) =>
+      has_label(written, "title") and line.cut(':').1 is some(rest) and text == unicode.trim(rest)
+    :note(text) =>
+      has_label(written, "note") and line.cut(':').1 is some(rest) and text == unicode.trim(rest)
+    :units(text) => has_label(written, "round to") and written.cut(':').1 == text
+    :figure(text) => has_label(written, "author") and written.cut(':').1 == text
+    :formula(none, text) => text == written
+    :formula(some(name), text) => written.cut('=') is (left, some(right))
+      and name == unicode.nfc(unicode.trim(left))
+      and text == unicode.trim(right)
+    :unknown_label(label) => written.cut(':') is (first, some(_)) and label == first
+  }
+
   content = unicode.trim(problems.without_comment(line))
   if content.is_empty() { return :blank }
 

@@ -69,3 +69,23 @@ test "a division by zero is reported on its line" {
   expect complaints("a = I + I - II\n\nI / a") == ["3: this divides by zero"]
   expect complaints("a = pes\nI / a") == ["1: unknown word \"pes\""]
 }
+
+test "an unknown word is reported wherever it's put" {
+  lines: List<Text> = [
+    "round to : uncia , II milia",
+    "",
+    "side = ( I semis + II unciae ) * III",
+    "side / VII",
+    "author : III milia X scripula II",
+  ]
+  expect complaints(lines.join("\n")).is_empty()
+  for index, line in lines {
+    words = line.words().map(word => "{word}")
+    for at in 0..=words.size {
+      var spoiled = copy lines
+      spoiled[index] = "{words[..at].join(" ")} pes {words[at..].join(" ")}"
+      expect complaints(spoiled.join("\n"))
+        .any(complaint => complaint.starts_with("{index + 1}: ") and complaint.contains("pes"))
+    }
+  }
+}
