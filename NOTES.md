@@ -35,3 +35,4 @@
   can be given only once, and can't be fraction words or be spelled with I, V, X, L, C, D and M alone.
 - A worksheet has at most one "title:" and one "round to:", which apply to all of it.
 - In a file, # starts a comment, except in a title or a note. In `calc`, it's an unknown word.
+- A line of a file ends at LF, CR LF, a lone CR, or Unicode's line or paragraph separator.

@@ -10,3 +10,9 @@ pub data Problems { list: List<Problem> }
 
 // Returns the line up to its comment, which starts with #.
 pub fn without_comment(line: Str) -> Str { line.cut('#').0 }
+
+// Turns the other line breaks that editors write into LF. Otherwise a comment would run on past
+// one, and hide the lines below it.
+pub fn with_plain_line_breaks(text: Str) -> Text {
+  text.replace("\r\n", "\n").replace("\r", "\n").replace("\u{2028}", "\n").replace("\u{2029}", "\n")
+}

@@ -127,7 +127,7 @@ fn parse_rows(text: Str) -> List<Row> {
 }
 
 pub fn parse(text: Str) -> Vocabulary {
-  rows = parse_rows(text)
+  rows = parse_rows(problems.with_plain_line_breaks(text))
   whole_size = rows.filter(row => row.numerator == 1).map(row => row.denominator).max()
     else fail Problems {
       list: [Problem { line: 1, message: "expected a smallest part, such as 1/288" }],

@@ -55,3 +55,8 @@ test "the smallest part has to divide the others" {
   expect complaints("1/3 | a | b\n1/4 | c | d") == ["1: 1/3 isn't a whole number of parts of 1/4"]
   expect complaints(each("", "2/3 | a | b")) == ["1: expected a smallest part, such as 1/288"]
 }
+
+test "a comment doesn't hide the next line, however its own ends" {
+  line_break = each("\n", "\r\n", "\r", "\u{2028}", "\u{2029}")
+  expect parse("1/2 | a | b  # a half{line_break}1/4 | c | d").whole_size == 4
+}

@@ -223,5 +223,5 @@ pub fn from_entries(entries: [Entry], vocabulary: Vocabulary) -> Worksheet {
 }
 
 pub fn parse(text: Str, vocabulary: Vocabulary) -> Worksheet {
-  from_entries(text.lines().map(entry_of), vocabulary)
+  from_entries(problems.with_plain_line_breaks(text).lines().map(entry_of), vocabulary)
 }
