@@ -137,6 +137,7 @@ pub fn parse(
     source.reads_as(result.steps, 0, words.size, result.answer, 0)
   }
 
+  claim if succeeds { quantity.parse never failed }
   claim if succeeds { calculation.is_numbered(result.steps, earlier_steps) }
 
   var parser = Parser { words, earlier_steps, source: proof_only(source) }

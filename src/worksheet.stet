@@ -93,13 +93,25 @@ type Reader {
 
 fn Reader.report(edit self, take message: Text) { @problems.push(Problem { line: @line, message }) }
 
+fn Reader.tokens_in(self, text: Str) -> List<Token> {
+  tokens.identify(tokens.split(text), @vocabulary, @names)
+}
+
 // Reads `text` with `parse`. If that can't be done, reports why and returns none.
 fn Reader.attempt<T: Owned>(
   edit self,
   text: Str,
   parse: fn(Reader, [Token]) -> T fails Mistake,
 ) -> T? {
-  parse(self, tokens.identify(tokens.split(text), @vocabulary, @names)) catch e {
+  // Each unknown word is reported, with its line.
+  claim if (old self).tokens_in(text) fails UnknownWords { words } {
+    result is none
+      and @problems
+        == old @problems
+          + words.map(word => Problem { line: @line, message: describe_unknown(word) })
+  }
+
+  parse(self, @tokens_in(text)) catch e {
     match e {
       UnknownWords(unknown) => for word in unknown.words { @report(describe_unknown(word)) }
       Mistake(mistake) => @report(mistake.message)
@@ -121,11 +133,40 @@ fn describe_unknown(word: Str) -> Text {
   "unknown word \"{word}\"{hint}"
 }
 
+spec fn was_all_read() -> Bool {
+  tokens.identify never failed and formula.parse never failed and quantity.parse never failed
+}
+
+spec fn Reader.has_more_problems(self, earlier: Reader) -> Bool {
+  @problems.size > earlier.problems.size
+}
+
+spec fn Reader.reads_as(self, text: Str, value: Fraction) -> Bool {
+  @tokens_in(text) returns words and quantity.reads_as(words, value, @vocabulary)
+}
+
 fn Reader.read_quantity(edit self, text: Str) -> Quantity? {
+  claim if result is some(found) {
+    @reads_as(text, found.value) and @problems == old @problems
+  } else {
+    @has_more_problems(old self)
+  }
+
   @attempt(text, (reader, words) => quantity.parse(words, reader.vocabulary))
 }
 
 fn Reader.add_formula(edit self, name: Text?, text: Str) {
+  // Unless a mistake is reported, the new steps and the latest answer are those of the whole text.
+  claim @has_more_problems(old self)
+    or ((old self).tokens_in(text) returns words
+      and @latest is some(found)
+      and formula.Source {
+        words,
+        vocabulary: @vocabulary,
+        names: old @names,
+        earlier_steps: old @steps.size,
+      }.reads_as(@steps[old @steps.size..], 0, words.size, found, 0))
+
   parsed = @attempt(
     text,
     (reader, words) => formula.parse(words, reader.vocabulary, reader.names, reader.steps.size),
@@ -160,15 +201,35 @@ fn Reader.define(edit self, name: Str, answer: Operand) {
 }
 
 fn Reader.add_figure(edit self, text: Str) {
+  // Unless a mistake is reported, the whole text becomes a figure for the latest answer.
+  claim @has_more_problems(old self)
+    or (@items.get(old @items.size) is some(:figure(added, subject))
+      and @reads_as(text, added.value)
+      and @latest == subject)
+
   figure = @read_quantity(text) else return
   answer = @latest else return @report("an author's figure needs a calculation above it")
   @items.push(:figure(figure, answer))
 }
 
+spec fn Reader.are_units(self, texts: [Str], units: [Unit]) -> Bool {
+  units.size == texts.size and every at in 0..texts.size { @reads_as(texts[at], units[at].size) }
+}
+
 fn Reader.set_units(edit self, list: Str) {
+  spec texts = list.split(',').list()
+  claim (old @problems).is_prefix_of(@problems)
+
+  // Unless a mistake is reported, each text between the commas becomes a unit.
+  claim @has_more_problems(old self)
+    or (was_all_read() and @units is some(found) and @are_units(texts, found))
+
   if @units is not none { @report("a worksheet has only one \"round to:\"") }
   var units = List<Unit>()
-  for text in list.split(',') {
+  for done, text in list.split(',').list() {
+    invariant (old @problems).is_prefix_of(@problems)
+    invariant @has_more_problems(old self) or (was_all_read() and @are_units(texts[..done], units))
+
     size = @read_quantity(text) else continue
     if Unit.of(size.text, size.value) is some(unit) {
       units.push(unit)
@@ -181,6 +242,17 @@ fn Reader.set_units(edit self, list: Str) {
 }
 
 fn Reader.add(edit self, entry: Entry) {
+  // No mistake or item is taken back, and only free text goes unread.
+  claim (old @problems).is_prefix_of(@problems) and (old @items).is_prefix_of(@items)
+  claim @has_more_problems(old self) or was_all_read()
+  claim match entry {
+    :blank | :title(_) | :note(_) => true
+    :units(list) => Reader.set_units(_, list) called
+    :figure(text) => Reader.add_figure(_, text) called
+    :formula(name, text) => Reader.add_formula(_, name, text) called
+    :unknown_label(_) => @has_more_problems(old self)
+  }
+
   @line += 1
   match entry {
     :blank => {}
@@ -209,8 +281,18 @@ fn usual_units(vocabulary: Vocabulary) -> List<Unit> {
 }
 
 pub fn from_entries(entries: [Entry], vocabulary: Vocabulary) -> Worksheet {
+  // There's no worksheet if a word was unknown, or a formula or a quantity couldn't be read.
+  claim if succeeds { was_all_read() }
+  claim every entry in entries { Reader.add(_, entry) called }
+
   var reader = Reader { vocabulary }
-  for entry in entries { reader.add(entry) }
+  for done, entry in entries {
+    invariant was_all_read() or not reader.problems.is_empty()
+    invariant every earlier in entries[..done] { Reader.add(_, earlier) called }
+
+    reader.add(entry)
+  }
+
   if not reader.problems.is_empty() { fail Problems { list: reader.problems } }
 
   rows = calculation.work_out_exactly(reader.steps) catch DivisionByZero { step_number } {
