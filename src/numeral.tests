@@ -31,3 +31,28 @@ test "a doubtful numeral isn't guessed at" {
   expect parse(each("", "IIX", "IC", "VX", "VV", "IIIII", "IXI", "XCX", "CMM", "vi", "XIIS"))
     is none
 }
+
+// Every spelling of each digit, for the hundreds, the tens and the units.
+const spellings = [
+  " C CC CCC CD/CCCC D DC DCC DCCC CM/DCCCC",
+  " X XX XXX XL/XXXX L LX LXX LXXX XC/LXXXX",
+  " I II III IV/IIII V VI VII VIII IX/VIIII",
+]
+
+test "of all words of up to five numeral letters, only the regular ones are read" {
+  var regular = Map<Text, Int>()
+  for thousands in 0..=5 { regular["M".repeat(thousands)] = thousands }
+  for place in spellings {
+    for start, value in replace(edit regular, Map()) {
+      for digit, forms in place.split(' ').list() {
+        for form in forms.split('/') { regular[start + form] = 10 * value + digit }
+      }
+    }
+  }
+
+  var words: List<Text> = [""]
+  for _ in 0..5 {
+    words = words.flat_map(word => "IVXLCDM".char_list().map(letter => "{word}{letter}"))
+    for word in words { expect parse(word) == regular.get(word) }
+  }
+}
