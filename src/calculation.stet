@@ -91,7 +91,6 @@ pub fn work_out(steps: [Step], roundings: [Rounding?]) -> List<Row> {
         not (is_working_of(steps, other) and rounds_by(other, roundings))
       } by {
         workings_agree(steps, rows, other, at)
-        prove carries_out(steps[at], other, at)
       }
 
       fail DivisionByZero { step_number: number }

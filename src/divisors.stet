@@ -32,11 +32,7 @@ fn gcd_if_small(a: Nat, b: Nat) -> Nat? {
   claim if result is some(common) { common.value() == gcd(a.value(), b.value()) }
 
   var first = try a.to_u64(), second = try b.to_u64()
-  while second != 0 {
-    invariant gcd(first, second) == gcd(a.value(), b.value())
-
-    (first, second) = (second, first % second)
-  }
+  while second != 0 { (first, second) = (second, first % second) }
 
   Nat.from_u64(first)
 }
@@ -60,7 +56,6 @@ fn skip_ahead(take larger: Nat, take smaller: Nat) -> (Nat, Nat) {
     (first, second) = (second, first.minus(times, second))
   }
 
-  proof signs_are_ignored(first.value(a, b), second.value(a, b))
   (first.magnitude(a, b), second.magnitude(a, b))
 }
 

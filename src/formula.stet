@@ -79,17 +79,13 @@ fn Parser.take_operand(edit self, vocabulary: Vocabulary, names: Map<Text, Opera
   claim if succeeds { @has_read(result, tightest) }
 
   while @next_is(:open) {
-    invariant @source.leaves(@steps, @at, @pending)
-
     @pending.push(:bracket)
     @at += 1
   }
 
   if @next_is(:name) {
     @at += 1
-    named = names[@words[@at - 1].text]
-    prove @source.reads_as(@steps, @at - 1, @at, named, tightest)
-    return named
+    return names[@words[@at - 1].text]
   }
 
   start = @at
@@ -97,7 +93,6 @@ fn Parser.take_operand(edit self, vocabulary: Vocabulary, names: Map<Text, Opera
   if @at == start { fail @expected("a quantity or a name") }
   given = quantity.parse(@words[start..@at], vocabulary)
   @quantities.push(given)
-  prove @source.reads_as(@steps, start, @at, :given(given.value), tightest)
   :given(given.value)
 }
 
@@ -109,8 +104,6 @@ fn Parser.finish_operations(edit self, take last: Operand, precedence: Int = 0) 
 
   var right = last
   while @pending.last() is some(:operation(left, operator)) and operator.precedence >= precedence {
-    invariant @has_read(right, max(precedence, loosest_after(@pending)))
-
     spec before = @steps
     position = @earlier_steps + @steps.size
     @steps.push(Step { number: position + 1, left, operator, right })
@@ -142,14 +135,11 @@ pub fn parse(
 
   var parser = Parser { words, earlier_steps, source: proof_only(source) }
   loop {
-    invariant identical(parser.source, source)
+    // Every word so far belongs to an open bracket or an unfinished operation.
     invariant source.leaves(parser.steps, parser.at, parser.pending)
 
     var operand = parser.take_operand(vocabulary, names)
     while parser.next_is(:close) {
-      invariant identical(parser.source, source)
-      invariant parser.has_read(operand, tightest)
-
       operand = parser.finish_operations(operand)
       proof source.closes_bracket(parser.steps, parser.at, parser.pending, operand)
       if parser.pending.pop() is none { fail Mistake { message: "a \")\" has no \"(\"" } }

@@ -58,7 +58,6 @@ pub fn Fraction.reduced(numerator: Integer, denominator: Integer) -> Fraction {
   top = exact_quotient(numerator.magnitude, common)
   bottom = exact_quotient(denominator.magnitude, common)
   proof divisors.gcd_scales(top.value(), bottom.value(), common.value())
-  proof divisors.signs_are_ignored(-top.value(), bottom.value())
   prove gcd(top.value(), bottom.value()) == 1
   Fraction {
     numerator: Integer.from_sign_and_magnitude(numerator.negative != denominator.negative, top),
@@ -78,7 +77,6 @@ pub fn Fraction.is_negative(self) -> Bool { @numerator.compare(Integer.from_int(
 pub fn Fraction.is_whole(self) -> Bool { @denominator.to_int() == 1 }
 
 pub fn Fraction.abs(self) -> Fraction {
-  proof divisors.signs_are_ignored(@top(), @bottom())
   Fraction { numerator: @numerator.abs(), denominator: @denominator }
 }
 

@@ -151,7 +151,7 @@ pub fn parse(words: [Token], vocabulary: Vocabulary) -> Quantity {
 
   spec var size = value.top() * vocabulary.whole_size
   while at < words.size {
-    invariant 0 <= at <= words.size
+    // `size` is the value so far in smallest parts, and the words so far come to that.
     invariant value.is_ratio(size, vocabulary.whole_size)
     invariant come_to(words[..at], size, vocabulary.whole_size)
 
@@ -160,7 +160,6 @@ pub fn parse(words: [Token], vocabulary: Vocabulary) -> Quantity {
     value = value.add(part)
     spec part_size = part_in(words[cut..at]) else 0
     proof sizes_add(before, part, value, size, part_size, vocabulary.whole_size)
-    prove words[..at][cut..] == words[cut..at] and words[..at][..cut] == words[..cut]
     spec size += part_size
   }
 

@@ -76,7 +76,6 @@ fn Search.work_from(edit self, first: Int) -> Int {
   }
 
   for at in first..@values.size {
-    invariant @values[..first] == old @values[..first]
     invariant every rows: List<Row> {
       if (old self).can_reach(rows, first) { @is_on_track(rows, first, at) }
     }
@@ -146,8 +145,6 @@ fn Search.place(edit self, count: Int, first: Int) -> Bool {
     exact = @values[at]
     var tried: List<Fraction> = [exact]
     for done, rounding in @allowed {
-      invariant @has_same_goal(old self) and (@has_placed_all or not old @has_placed_all)
-      invariant @values[..at] == unrounded[..at]
       invariant @chosen == (old @chosen).with_item_at(at, @chosen[at])
       invariant has_results(tried, @allowed[..done], exact)
       invariant every rows: List<Row> {
@@ -213,10 +210,6 @@ pub fn find(
 
   for count in 0..=size {
     invariant search.chosen.size == size and search.chosen.all(choice => choice is none)
-    invariant search.values.size == size
-      and search.calculation == calculation
-      and search.figure == figure
-      and search.allowed == allowed
     invariant every rows: List<Row> {
       if explains(rows, calculation, figure, allowed) { rounding_count(rows) >= count }
     }

@@ -156,9 +156,7 @@ pub proof fn is_fair_to_author(
 
   calculation.picking_keeps_working(task, whole, rows, figure)
   picked = task.rows_from(rows)
-  prove explains(picked, task, figure, units)
   if rows.all(row => row.rounding is none) {
-    prove picked.all(row => row.rounding is none)
     prove every exact: List<Row> {
       if reproduces(exact, task, other) and exact.all(row => row.rounding is none) {
         other == figure

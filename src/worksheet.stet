@@ -286,9 +286,8 @@ pub fn from_entries(entries: [Entry], vocabulary: Vocabulary) -> Worksheet {
   claim every entry in entries { Reader.add(_, entry) called }
 
   var reader = Reader { vocabulary }
-  for done, entry in entries {
+  for entry in entries {
     invariant was_all_read() or not reader.problems.is_empty()
-    invariant every earlier in entries[..done] { Reader.add(_, earlier) called }
 
     reader.add(entry)
   }

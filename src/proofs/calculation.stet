@@ -11,9 +11,7 @@ pub proof fn workings_agree(steps: [Step], rows: [Row], other: [Row], done: Int)
   if done > 0 {
     at = done - 1
     workings_agree(steps, rows, other, at)
-    prove carries_out(steps[at], rows, at) and carries_out(steps[at], other, at)
     row = rows[at]
-    prove row.left == other[at].left and row.right == other[at].right
     row.operator.has_one_answer(row.left, row.right, row.exact, other[at].exact)
     if row.rounding is some(how) { how.has_one_result(row.exact, row.kept, other[at].kept) }
   }
@@ -37,12 +35,4 @@ pub proof fn picking_keeps_working(
   require is_numbered(whole.steps, 0), task.is_picked_from(whole.answer, whole.steps)
   require reproduces(rows, whole, figure)
   claim reproduces(task.rows_from(rows), task, figure)
-
-  prove every at in 0..task.steps.size {
-    carries_out(task.steps[at], task.rows_from(rows), at)
-  } by {
-    was = task.steps[at].number - 1
-    prove task.steps[at].is_from(whole.steps, task.steps)
-    prove carries_out(whole.steps[was], rows, was)
-  }
 }

@@ -133,7 +133,6 @@ proof fn Source.finishes_operation(
     @new_step_keeps_pending(steps, new, from, earlier)
     @new_step_keeps_reading(steps, new, from, middle - 1, new.left, own)
     @new_step_keeps_reading(steps, new, middle, to, new.right, own + 1)
-    prove @reads_as(steps + [new], from, to, :step(position), loosest)
   }
 }
 
@@ -141,12 +140,5 @@ proof fn Source.closes_bracket(self, steps: [Step], to: Int, pending: [Pending],
   require @ends_in(steps, to, pending, operand, 0), @words.get(to)?.kind is some(:close)
   claim if pending.last() is some(:bracket) {
     @ends_in(steps, to + 1, pending[..pending.size - 1], operand, tightest)
-  }
-
-  if pending.last() is some(:bracket)
-      and range_list(0, to)
-          .first_where(at => @leaves(steps, at, pending) and @reads_as(steps, at, to, operand, 0))
-        is some(from) {
-    prove @reads_as(steps, from - 1, to + 1, operand, tightest)
   }
 }

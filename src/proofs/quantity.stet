@@ -5,21 +5,9 @@ proof fn sizes_add(a: Fraction, b: Fraction, sum: Fraction, a_size: Int, b_size:
   require a.is_ratio(a_size, whole), b.is_ratio(b_size, whole)
   require sum.is_ratio(a.top() * b.bottom() + b.top() * a.bottom(), a.bottom() * b.bottom())
   claim sum.is_ratio(a_size + b_size, whole)
-
-  top = a.top() * b.bottom() + b.top() * a.bottom()
-  ratios_chain(sum, top, a.bottom() * b.bottom(), a_size + b_size, whole)
 }
 
 proof fn sizes_multiply(part: Fraction, count: Int, product: Fraction, size: Int, whole: Int) {
   require part.is_ratio(size, whole), product.is_ratio(part.top() * count, part.bottom())
   claim product.is_ratio(size * count, whole)
-
-  ratios_chain(product, part.top() * count, part.bottom(), size * count, whole)
-}
-
-proof fn ratios_chain(value: Fraction, top: Int, bottom: Int, size: Int, whole: Int) {
-  require value.is_ratio(top, bottom), whole != 0, top * whole == size * bottom
-  claim value.is_ratio(size, whole)
-
-  prove value.top() * whole * bottom == size * value.bottom() * bottom
 }
