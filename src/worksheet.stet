@@ -281,13 +281,19 @@ fn usual_units(vocabulary: Vocabulary) -> List<Unit> {
 }
 
 pub fn from_entries(entries: [Entry], vocabulary: Vocabulary) -> Worksheet {
-  // There's no worksheet if a word was unknown, or a formula or a quantity couldn't be read.
-  claim if succeeds { was_all_read() }
+  // There's no worksheet if a word or a label was unknown, or a formula or a quantity was
+  // malformed.
+  claim if succeeds {
+    was_all_read() and entries.all(entry => entry is not :unknown_label(_))
+  }
+
   claim every entry in entries { Reader.add(_, entry) called }
 
   var reader = Reader { vocabulary }
-  for entry in entries {
-    invariant was_all_read() or not reader.problems.is_empty()
+  for done, entry in entries {
+    invariant if reader.problems.is_empty() {
+      was_all_read() and entries[..done].all(earlier => earlier is not :unknown_label(_))
+    }
 
     reader.add(entry)
   }
