@@ -87,7 +87,6 @@ fn Search.work_from(edit self, first: Int) -> Int {
     prove every rows: List<Row> {
       if @can_reach(rows, at) { rows[at].exact == value }
     } by {
-      prove calculation.carries_out(step, rows, at)
       step.operator.has_one_answer(rows[at].left, rows[at].right, rows[at].exact, value)
     }
 
@@ -132,15 +131,12 @@ fn Search.place(edit self, count: Int, first: Int) -> Bool {
   // Going backward prefers late roundings, which assume the least about the author's working. It
   // also means that the values which a deeper call overwrites are no longer needed.
   for at in reverse first..end {
-    invariant @has_same_goal(old self) and (@has_placed_all or not old @has_placed_all)
     invariant @values[..at] == unrounded[..at]
     invariant every rows: List<Row> {
       if (old self).can_reach(rows, first) and next_rounded(rows, first) >= at {
         @has_ruled_out(rows, count, first)
       }
     }
-
-    invariant @chosen == old @chosen
 
     exact = @values[at]
     var tried: List<Fraction> = [exact]

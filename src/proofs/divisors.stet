@@ -2,8 +2,6 @@ part of divisors
 
 proof fn signs_are_ignored(a: Int, b: Int) { claim gcd(a, b) == gcd(max(a, -a), max(b, -b)) }
 
-proof fn order_is_ignored(a: Int, b: Int) { claim gcd(a, b) == gcd(b, a) }
-
 proof fn adding_keeps_gcd(a: Int, b: Int) {
   require a >= 0, b >= 0
   claim gcd(a + b, b) == gcd(a, b)
@@ -15,10 +13,7 @@ proof fn difference_keeps_gcd(a: Int, b: Int) {
   require a >= 0, b >= 0
   claim gcd(a - b, b) == gcd(a, b)
 
-  if a < b {
-    order_is_ignored(b - a, b)
-    adding_keeps_gcd(a, b - a)
-  }
+  if a < b { adding_keeps_gcd(a, b - a) }
 }
 
 proof fn subtracting_once_keeps_gcd(a: Int, b: Int) {
