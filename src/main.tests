@@ -76,6 +76,16 @@ test "the options of calc reach the verdict, and no verdict is a failure" with s
   })
 }
 
+test "an option of calc that's given again doesn't hide the earlier one" with scenarios {
+  with_tool(() => {
+    expect run_command("calc 'X / VII' --author pes --author I")
+      == CommandResult { exit_code: 1, stderr: "uncia: unknown word \"pes\"\n" }
+    expect run_command("calc 'X / VII' --author II --author I").stdout.count("Verdict") == 2
+    expect run_command("calc 'X / VII' --author I --round-to I --round-to uncia").stdout
+      .contains("Explained by 1 rounding")
+  })
+}
+
 const pipes: [u8] = embed "../examples/pipes.txt"
 const field: [u8] = embed "../examples/field.txt"
 const columella_words: [u8] = embed "../examples/columella.words"
