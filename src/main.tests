@@ -86,6 +86,39 @@ test "an option of calc that's given again doesn't hide the earlier one" with sc
   })
 }
 
+type Word = uncia | semis | pes  // The last is unknown.
+type CalcOption = author(Word) | round_to(Word)
+type CalcOptions = List<CalcOption> where it.size <= 4
+
+// What was reported, in any order, without the first `skipped` words of each line.
+fn messages(ended: CommandResult, skipped: Int) -> List<Text> {
+  ended.stderr.lines().map(line => line.words().list()[skipped..].join(" ")).sorted()
+}
+
+test "calc does what a worksheet with the same words does" (options: CalcOptions) with scenarios {
+  var command = "calc III/VII", lines = "III/VII\n", units = List<Text>()
+  for option in options {
+    match option {
+      :author(word) => {
+        command.add(" --author {word.name}")
+        lines.add("author: {word.name}\n")
+      }
+      :round_to(word) => {
+        command.add(" --round-to {word.name}")
+        units.push(word.name)
+      }
+    }
+  }
+
+  if not units.is_empty() { lines.add("round to: {units.join(", ")}\n") }
+  with_tool(() => {
+    calc = run_command(command)
+    sheet = run_command("handout -", input: lines)
+    expect calc.exit_code == sheet.exit_code and calc.stdout == sheet.stdout
+    expect messages(calc, 1) == messages(sheet, 2)  // A worksheet's also name their line.
+  })
+}
+
 const pipes: [u8] = embed "../examples/pipes.txt"
 const field: [u8] = embed "../examples/field.txt"
 const columella_words: [u8] = embed "../examples/columella.words"
