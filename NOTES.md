@@ -34,5 +34,7 @@
 - Fraction words are read whatever their case, macrons or breves. Names of results keep their case,
   can be given only once, and can't be fraction words or be spelled with I, V, X, L, C, D and M alone.
 - A worksheet has at most one "title:" and one "round to:", which apply to all of it.
+- In `calc`, each `--author` is judged, and the units of every `--round-to` are tried together. If
+  `--vocabulary` or `--effort` is repeated, only the last counts.
 - In a file, # starts a comment, except in a title or a note. In `calc`, it's an unknown word.
 - A line of a file ends at LF, CR LF, a lone CR, or Unicode's line or paragraph separator.

@@ -21,9 +21,10 @@ type Command =
   | calc(formula: Text, Calc)           // print the working of one formula
   | vocabulary                          // print the vocabulary, ready to be saved and edited
 
+// These are lists, since an optional would keep only the last use of its option.
 data Calc {
-  author: Text?,    // the author's figure for the result
-  round_to: Text?,  // the units that the author may have rounded to, with commas between them
+  author: List<Text>,    // the author's figure for the result
+  round_to: List<Text>,  // the units that the author may have rounded to, with commas between them
 }
 
 Options is cli.Cli { vocabulary as "--vocabulary FILE", command as "COMMAND" }
@@ -39,8 +40,8 @@ fn read_text(path: Path?, name: Str) -> Text {
 
 fn calc_entries(formula: Str, calc: Calc) -> List<Entry> {
   var entries: List<Entry> = [:formula(none, formula)]
-  if calc.author is some(figure) { entries.push(:figure(figure)) }
-  if calc.round_to is some(units) { entries.push(:units(units)) }
+  for figure in calc.author { entries.push(:figure(figure)) }
+  if not calc.round_to.is_empty() { entries.push(:units(calc.round_to.join(","))) }
   entries
 }
 
