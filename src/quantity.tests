@@ -60,3 +60,8 @@ test "a number below a thousand after milia belongs to it, even before a plural"
   expect value("II milia CMXCIX") == "2999"
   expect value("II milia MCC unciae") == "2100"
 }
+
+test "scripuli, which may be a plural or mean \"of a scripulum\", isn't added as one part" {
+  text = each("III scripuli", "sescuncia scripulis III besse scripuli")
+  expect value(text) fails tokens.UnknownWords { words: ["scripuli"] }
+}
