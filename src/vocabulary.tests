@@ -15,6 +15,22 @@ test "the standard parts have their traditional sizes in scripula" {
       + "sicilicus 6, sextula 4, scripulum 1"
 }
 
+// A word that a grammar also lists as a plural would have its count taken for the whole number.
+// Nouns in -um have masculine forms too, as scripulum has scripulus.
+test "no plural of the first or second declension is read as one part" {
+  latin = standard()
+  for part in latin.parts {
+    for (ending, plural_endings) in [("a", "ae as is"), ("us", "i os is"), ("um", "a i os is")] {
+      stem = part.singular.strip_suffix(ending) else continue
+      for word in plural_endings.words().map(plural => stem + plural) {
+        if latin.meaning(word) is some(meaning) {
+          expect (word, meaning) == (word, Meaning { size: part.size, is_plural: true })
+        }
+      }
+    }
+  }
+}
+
 test "words are found whatever their case or vowel marks" {
   latin = standard()
   expect latin.meaning(each("uncia", "UNCIA", "ūnciam", "u\u{304}ncĭa"))
