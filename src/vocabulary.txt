@@ -21,4 +21,7 @@
 1/36  | duella duellam                              | duellae duellas duellis
 1/48  | sicilicus sicilicum sicilico                | sicilici sicilicos sicilicis
 1/72  | sextula sextulam                            | sextulae sextulas sextulis
-1/288 | scripulum scripulo scripuli scrupulum       | scripula scripulis scrupula
+1/288 | scripulum scripulo scrupulum                | scripula scripulis scrupula
+
+# "scripuli" is left out, since it may be a plural, or mean "of a scripulum". For "bes scripuli",
+# write bes * scripulum.
