@@ -1,0 +1,11 @@
+import unicode
+
+test "all of Unicode's white space ends a line, but for spaces and tabs" {
+  for code in 0..=0x10ffff {
+    character = Char.of(u32(code)) else continue
+    if not character.is_space() { continue }
+    is_within_line = character == '\t' or unicode.category(character) is :space_separator
+    expect with_plain_line_breaks("a{character}b")
+      == if is_within_line { "a{character}b" } else { "a\nb" }
+  }
+}
