@@ -37,4 +37,5 @@
 - In `calc`, each `--author` is judged, and the units of every `--round-to` are tried together. If
   `--vocabulary` or `--effort` is repeated, only the last counts.
 - In a file, # starts a comment, except in a title or a note. In `calc`, it's an unknown word.
-- A line of a file ends at LF, CR LF, a lone CR, or Unicode's line or paragraph separator.
+- A line of a file ends at any of Unicode's line breaks: LF, CR LF, a lone CR, a vertical tab, a form
+  feed (unless it begins the line), U+0085, or the line or paragraph separator.

@@ -9,3 +9,7 @@ test "all of Unicode's white space ends a line, but for spaces and tabs" {
       == if is_within_line { "a{character}b" } else { "a\nb" }
   }
 }
+
+test "a new page doesn't shift the numbers of the lines after it" {
+  expect with_plain_line_breaks("a{each("\n", "\r\n", "\r")}\u{c}b") == "a\nb"
+}
