@@ -2,12 +2,20 @@
 
 ## Open questions about the spec
 - **To what does an author round?** The spec doesn't say. We try the vocabulary's smallest part, the
-  twelfth and the whole number, and a worksheet can name other units. The more units are tried, the
-  likelier a figure is to be explained by chance.
+  twelfth if it has a name, and the whole number, and a worksheet can name other units. So adding a
+  smaller part, such as the siliqua, stops the scripulum from being tried, and the three figures in
+  examples/pipes.txt are then not explained. We could go on trying the scripulum. But the more units
+  are tried, the likelier a figure is to be explained by chance.
 - **May an author treat each step differently?** We assume so: each step's result may be kept,
-  truncated or rounded, to any of the units.
+  truncated or rounded, to any of the units. That's generous: it explains 12 of the 25 figures within
+  a semuncia of `X / VII * XI / III * V / XIII`. We could ask for one way of rounding throughout.
 - **Must the explanations of two figures agree?** We assume not. Each figure is judged by itself,
   from the given quantities, so two of them may round a shared step differently.
+- **Should a quantity that has two readings be refused?** We take one, and show its value on the
+  "Given" or "Author" line. `IV milia III unciae` is 4,003 unciae, though `MMMM III unciae` is
+  4000 1/4. A genitive is added, so `semis trientis` is 5/6, and not half of a third.
+- **Should a remainder be readable as it's printed?** It isn't now. In a formula, `3/7 scripulum` is
+  3 ÷ 7 1/288, and has to be typed as `3/7 * scripulum`.
 
 ## Rules that must always hold
 1. The calculation is exact, however large or fine its numbers become.
