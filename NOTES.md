@@ -7,8 +7,8 @@
   examples/pipes.txt are then not explained. We could go on trying the scripulum. But the more units
   are tried, the likelier a figure is to be explained by chance.
 - **May an author treat each step differently?** We assume so: each step's result may be kept,
-  truncated or rounded, to any of the units. That's generous: it explains 12 of the 25 figures within
-  a semuncia of `X / VII * XI / III * V / XIII`. We could ask for one way of rounding throughout.
+  truncated or rounded, to any of the units. That's generous: it explains 12 of the 25 figures that
+  are nearest to `X / VII * XI / III * V / XIII`. We could ask for one way of rounding throughout.
 - **Must the explanations of two figures agree?** We assume not. Each figure is judged by itself,
   from the given quantities, so two of them may round a shared step differently.
 - **Should a quantity that has two readings be refused?** We take one, and show its value on the
