@@ -29,6 +29,22 @@ test "the units are the usual ones unless the worksheet names others" {
   expect parse("I", vocabulary.parse("1/13 | a | b")).units.map(unit => unit.name) == ["a", "I"]
 }
 
+test "the usual units go by value, from the smallest up, and none comes twice" {
+  for (denominators, expected) in [
+    ("12 1728 2 288 576", "p1728 1/1728, p288 1/288, p12 1/12, I 1"),
+    ("288 576", "p576 1/576, p288 1/288, I 1"),
+    ("12 1728", "p1728 1/1728, p12 1/12, I 1"),
+    ("144 288", "p288 1/288, I 1"),
+    ("289 578", "p578 1/578, I 1"),
+  ] {
+    words = vocabulary.parse(denominators.words().map(n => "1/{n} | p{n} | pp{n}").join("\n"))
+    expect parse("I", words).units.map(unit => "{unit.name} {unit.size}").join(", ") == expected
+  }
+
+  misleading = vocabulary.parse("1/2 | uncia | a\n1/4 | scripulum | b\n1/576 | least | c")
+  expect parse("I", misleading).units.map(unit => unit.name) == ["least", "I"]
+}
+
 test "every unknown word on every line is reported, once" {
   expect complaints(
     "a = digitos III et semis\nb = a * xii\nauthor: IIX\nround to: pes, uncia, gradus"

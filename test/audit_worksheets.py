@@ -77,7 +77,8 @@ class Vocabulary:
             self.options = []
         else:
             whole = rng.choice([2, 12, 13, 60, 100, 576, 1728])
-            sizes = {1, *rng.choices(range(1, whole), k=3), rng.choice([1, whole // 12 or 1])}
+            sizes = {1, *rng.choices(range(1, whole), k=3)}
+            sizes |= {rng.choice([1, whole // denominator or 1]) for denominator in (12, 288)}
             self.singulars = {f"päre{size}": Fraction(size, whole) for size in sizes}
             self.plurals = {f"pärettä{size}": Fraction(size, whole) for size in sizes}
             rows = [f"{size}/{whole} | päre{size} | pärettä{size}\n" for size in sizes]
@@ -136,7 +137,9 @@ class Worksheet:
     def choose_units(self):
         smallest = self.words.smallest
         if rng.random() < 0.5:
-            sizes = sorted({smallest, Fraction(1, 12)} & set(self.words.singulars.values()))
+            usual = {smallest, Fraction(1, 288), Fraction(1, 12)}
+            sizes = sorted(usual & set(self.words.singulars.values()))
+            seen["a part below a named 288th"] += Fraction(1, 288) in sizes[1:]
             word_for = {size: word for word, size in self.words.singulars.items()}
             self.units = [(word_for[size], size) for size in sizes]
             self.units.append(("whole number", Fraction(1)))
@@ -351,5 +354,5 @@ for _ in range(800):
         print(command, sheet.words.singulars, text, run.stdout, run.stderr, sep="\n")
         raise
 
-# A change to the generator mustn't leave any of the ten kinds of case untried.
-assert len(seen) == 10 and min(seen.values()) >= 20, seen
+# A change to the generator mustn't leave any of the eleven kinds of case untried.
+assert len(seen) == 11 and min(seen.values()) >= 20, seen
