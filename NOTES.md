@@ -1,11 +1,6 @@
 # Notes
 
 ## Open questions about the spec
-- **To what does an author round?** The spec doesn't say. We try the vocabulary's smallest part, the
-  twelfth if it has a name, and the whole number, and a worksheet can name other units. So adding a
-  smaller part, such as the siliqua, stops the scripulum from being tried, and the three figures in
-  examples/pipes.txt are then not explained. We could go on trying the scripulum. But the more units
-  are tried, the likelier a figure is to be explained by chance.
 - **May an author treat each step differently?** We assume so: each step's result may be kept,
   truncated or rounded, to any of the units. That's generous: it explains 12 of the 25 figures that
   are nearest to `X / VII * XI / III * V / XIII`. We could ask for one way of rounding throughout.
@@ -24,6 +19,8 @@
 4. An author's figure is called explained only when a displayed sequence of roundings reproduces it.
 5. A figure is called not explained only when every sequence of roundings has been tried.
 6. Unknown words are reported and never skipped.
+7. Adding a part to a vocabulary that names the 288th as its smallest never turns an explained figure
+   into one that's not explained.
 
 ## Other rules
 - Only the results of steps are rounded, never a given quantity. Truncating goes toward zero, and

@@ -280,13 +280,13 @@ spec fn is_usual(unit: Unit, vocabulary: Vocabulary) -> Bool {
   }
 }
 
-// The smallest part, the twelfth if it has a name, and the whole number.
+// The smallest part, the 288th and the twelfth if they have names, and the whole number.
 fn usual_units(vocabulary: Vocabulary) -> List<Unit> {
   claim every unit: Unit { result.has(unit) == is_usual(unit, vocabulary) }
 
   whole = vocabulary.whole_size
   parts = vocabulary.parts.reversed()
-    .filter(part => part.size == 1 or whole % 12 == 0 and part.size == whole / 12)
+    .filter(part => part.size == 1 or [288, 12].any(n => whole % n == 0 and part.size == whole / n))
   parts.map(part => unit_of(part.singular, part.size, whole)) + [unit_of("I", 1, 1)]
 }
 
