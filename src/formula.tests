@@ -47,6 +47,33 @@ test "a malformed formula is refused" {
   expect complaint("I + II)") == "a \")\" has no \"(\""
 }
 
+test "a fraction in digits is refused before a fraction word, whatever is around it" {
+  before = each("", "I + ", "(", "X / ", "1 ", "1/672 (")
+  expect complaint("{before}3{each("/", " / ", "\t/")}7  scripulum{each("", " * II", ")")}")
+    == `"3/7 scripulum" has two readings: write 3/7 * scripulum, or 3 / (7 scripulum)`
+}
+
+test "the two readings that are offered cover the whole quantity" {
+  for parts in ["S", "unciae III", "semis Uncia"] {
+    expect complaint("1/2 {parts} + I")
+      == "\"1/2 {parts}\" has two readings: write 1/2 * {parts}, or 1 / (2 {parts})"
+    expect complaint(each("1/2 * {parts}", "1 / (2 {parts})")) == "accepted"
+  }
+}
+
+test "any other division by a quantity is read" {
+  expect working("3/7 * scripulum") == "3 ÷ 7 = 3/7; 3/7 × 1/288 = 1/672"
+  for text in [
+    "3 / (7 scripulum)", "3 ÷ 7 scripulum", "III/7 scripulum", "3/VII scripulum", "(3)/7 scripulum",
+  ] {
+    expect working(text) == "3 ÷ 7 1/288 = 864/2017"
+  }
+
+  expect working("X / VII uncia") == "10 ÷ 7 1/12 = 1 7/17"
+  expect working("nihil/7 uncia") == "0 ÷ 7 1/12 = 0"
+  expect working("1/3 milia unciae") == "1 ÷ 250 = 1/250"
+}
+
 table Piece | text: Str {
   numeral   | "II"
   singular  | "semis"
