@@ -1,3 +1,5 @@
+import ./naming
+
 fn sheet(text: Str) -> Worksheet { parse(text, vocabulary.standard()) }
 
 fn complaints(text: Str) -> List<Text> {
@@ -110,4 +112,55 @@ test "a comment or a note doesn't hide the next line, however its own ends" {
   line_break = each("\n", "\r\n", "\r", "\u{b}", "\u{c}", "\u{85}", "\u{2028}", "\u{2029}")
   expect complaints("{each("I + I  # a sum", "note: a sum")}{line_break}pes")
     == ["2: unknown word \"pes\""]
+}
+
+type Place = formula | figure | unit
+
+// The value that the text has in that place, or none if it's refused.
+fn typed_as(place: Place, text: Str, words: Vocabulary) -> Fraction? {
+  lines = match place {
+    :formula => "{text}"
+    :figure => "I\nauthor: {text}"
+    :unit => "round to: {text}"
+  }
+
+  parsed = parse(lines, words) catch Problems { .. } { return none }
+  match parsed.items.last() {
+    some(:formula(_, found)) => found.answer.value(parsed.rows)
+    some(:figure(found, _)) => found.value
+    else => parsed.units[0].size
+  }
+}
+
+type Count = Int where 1 <= it <= 10_000_000_000
+
+// The last is so fine that its counts need "milia", or digits.
+fn vocabularies() -> List<Vocabulary> {
+  [
+    vocabulary.standard(),
+    vocabulary.parse("1/13 | pa\u{308}re | pärettä"),
+    vocabulary.parse("1/5000 | a | aa\n1/25000000000 | ūnus2 | bb"),
+  ]
+}
+
+test "a remainder that's typed back is never read as another value" (top: Count, bottom: Count) {
+  value = Fraction.of(top, bottom)
+  for words in vocabularies() {
+    printed = naming.write(value, words)
+    var copies: List<(Text, Fraction)> = [
+      (printed, value),
+      (naming.write_amount(value, words), value),
+    ]
+    if printed.cut_text("remainder ").1 is some(remainder) {
+      copies.push(
+        (remainder, naming.name(value, words).remainder.mul(Fraction.of(1, words.whole_size)))
+      )
+    }
+
+    for (text, meant) in copies {
+      misread =
+        Place.all.filter(place => typed_as(place, text, words) is some(found) and found != meant)
+      expect misread == []
+    }
+  }
 }
