@@ -9,8 +9,6 @@
 - **Should a quantity that has two readings be refused?** We take one, and show its value on the
   "Given" or "Author" line. `IV milia III unciae` is 4,003 unciae, though `MMMM III unciae` is
   4000 1/4. A genitive is added, so `semis trientis` is 5/6, and not half of a third.
-- **Should a remainder be readable as it's printed?** It isn't now. In a formula, `3/7 scripulum` is
-  3 ÷ 7 1/288, and has to be typed as `3/7 * scripulum`.
 
 ## Rules that must always hold
 1. The calculation is exact, however large or fine its numbers become.
@@ -21,6 +19,7 @@
 6. Unknown words are reported and never skipped.
 7. Adding a part to a vocabulary that names the 288th as its smallest never turns an explained figure
    into one that's not explained.
+8. A remainder typed back as it's printed is never read as another value.
 
 ## Other rules
 - Only the results of steps are rounded, never a given quantity. Truncating goes toward zero, and

@@ -116,6 +116,34 @@ fn Parser.finish_operations(edit self, take last: Operand, precedence: Int = 0) 
   right
 }
 
+// A handout prints "3/7 scripulum" for three sevenths of a scripulum, but by the grammar that would
+// be 3 divided by the quantity "7 scripulum".
+fn refuse_remainders(words: [Token], vocabulary: Vocabulary) {
+  for at, word in words {
+    :part(meaning) = word.kind else continue
+    [.., top, sign, bottom] = words[..at] else continue
+    if not (top.is_in_digits() and sign.text == "/" and bottom.is_in_digits()) { continue }
+
+    rest = words[at..]
+    parts = rest[..rest.find_where(later => not quantity.can_contain(later)) else rest.size]
+    written = parts.map(part => part.text).join(" ")
+
+    // A plural can't stand without its count.
+    is_uncounted = meaning.is_plural and parts.get(1)?.kind is not some(:number(_))
+    factor = if is_uncounted {
+      vocabulary.singular(meaning) + written[word.text.size..]
+    } else {
+      written
+    }
+
+    ratio = "{top.text}/{bottom.text}"
+    fail Mistake {
+      message: "\"{ratio} {written}\" has two readings: "
+        + "write {ratio} * {factor}, or {top.text} / ({bottom.text} {written})",
+    }
+  }
+}
+
 // The new steps are numbered to follow `earlier_steps` others, which `names` may refer to.
 pub fn parse(
   words: [Token],
@@ -132,6 +160,8 @@ pub fn parse(
 
   claim if succeeds { quantity.parse never failed }
   claim if succeeds { calculation.is_numbered(result.steps, earlier_steps) }
+
+  refuse_remainders(words, vocabulary)
 
   var parser = Parser { words, earlier_steps, source: proof_only(source) }
   loop {

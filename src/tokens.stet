@@ -18,6 +18,8 @@ pub type Kind =
 
 pub data Token { text: Text, kind: Kind }
 
+pub fn Token.is_in_digits(self) -> Bool { @text.bytes.all(byte => byte.is_digit()) }
+
 pub data UnknownWords { words: List<Text> }
 
 table sign_kind(character: Char) -> Kind? {

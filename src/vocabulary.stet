@@ -25,6 +25,10 @@ pub fn Vocabulary.smallest(self) -> read Part { @parts[@parts.size - 1] }
 
 pub fn Vocabulary.meaning(self, word: Str) -> Meaning? { @meanings.get(key(word)) }
 
+pub fn Vocabulary.singular(self, meaning: Meaning) -> Text {
+  @parts.first_where(part => part.size == meaning.size)?.singular else panic("each word has a part")
+}
+
 // Ignores case, and the marks of vowel length that school editions print.
 fn key(word: Str) -> Text {
   unicode.name_key(unicode.nfd(word).replace("\u{304}", "").replace("\u{306}", ""))
