@@ -256,3 +256,13 @@ test "a remainder that's copied from a handout is refused" with scenarios {
       == refusal(`"2/3 unciae" has two readings: write 2/3 * uncia, or 2 / (3 unciae)`)
   })
 }
+
+test "a count that could belong to milia is refused, wherever the quantity is" with scenarios {
+  command = each("calc", "calc 'MMMM + quadrans' --author", "calc I --round-to")
+  with_tool(() => {
+    expect run_command("{command} 'IV milia III unciae'") == refusal(
+      `"IV milia III unciae" has two readings, since "milia" may belong to the whole number or the count, `
+        + "so put the count after the plural: IV milia unciae III, or unciae IV milia III"
+    )
+  })
+}

@@ -65,3 +65,19 @@ test "scripuli, which may be a plural or mean \"of a scripulum\", isn't added as
   text = each("III scripuli", "sescuncia scripulis III besse scripuli")
   expect value(text) fails tokens.UnknownWords { words: ["scripuli"] }
 }
+
+test "thousands and a small count can't come straight before the first plural" {
+  start = each("IV milia III", "4 MĪLIA 999", "IV milia nihil")
+  expect complaint("{start} unciae{each("", " semis", " II scripula")}")
+    .contains("put the count after the plural")
+}
+
+test "other quantities with milia and a plural are read" {
+  expect value(each("IV milia unciae III", "MMMM III unciae")) == "4000 1/4"
+  expect value("unciae IV milia III") == "333 7/12"
+  expect value("IV milia unciae") == "333 1/3"
+  expect value("IV milia III unciae II") == "4003 1/6"
+  expect value("IV milia III uncia") == "4003 1/12"
+  expect value("IV milia D III unciae") == "4500 1/4"
+  expect value("IV milia M unciae") == "4083 1/3"
+}
