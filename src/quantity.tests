@@ -1,4 +1,5 @@
 import ./naming
+import ./numeral
 
 fn value_in(latin: Vocabulary, text: Str) -> Fraction {
   parse(tokens.identify(tokens.split(text), latin, Map()), latin).value
@@ -80,4 +81,45 @@ test "other quantities with milia and a plural are read" {
   expect value("IV milia III uncia") == "4003 1/12"
   expect value("IV milia D III unciae") == "4500 1/4"
   expect value("IV milia M unciae") == "4083 1/3"
+}
+
+// Some words, and how many scripula their writer meant.
+data Phrase { text: Text, size: Int }
+
+// Each phrase as it is, and then followed by each of several numbers of this size.
+fn with_numbers(phrases: [Phrase], size: Int, wording: fn(Text) -> Text) -> List<Phrase> {
+  var longer = copy phrases
+  for phrase in phrases {
+    for n in [3, 999, 1000, 4000, 4003, 4999] {
+      words = wording(numeral.write(Integer.from_int(n)))
+      longer.push(Phrase { text: "{phrase.text} {words}".trim(), size: phrase.size + n * size })
+    }
+  }
+
+  longer
+}
+
+test "a quantity is read as it was meant, or refused if the same words could mean another" {
+  var meanings = Map<Text, List<Text>>()
+  for is_count_first in [false, true] {
+    var phrases = with_numbers([Phrase { text: "", size: 0 }], 288, n => n)
+    for (plural, size) in [("unciae", 24), ("scripula", 1)] {
+      phrases = with_numbers(phrases, size, n => if is_count_first {
+        "{n} {plural}"
+      } else {
+        "{plural} {n}"
+      })
+    }
+
+    for phrase in phrases[1..] {
+      meanings.get_or_insert(phrase.text, []).push_unique("{Fraction.of(phrase.size, 288)}")
+    }
+  }
+
+  for text, meant in meanings {
+    // In the second case the whole number takes the count's IV, and strands its "milia".
+    is_refused = meant.size > 1 or text.starts_with("IV milia IV milia")
+    found = value(text) catch Mistake(_) { "refused" }
+    expect "{text}: {found}" == "{text}: {if is_refused { "refused" } else { meant[0] }}"
+  }
 }

@@ -164,3 +164,16 @@ test "a remainder that's typed back is never read as another value" (top: Count,
     }
   }
 }
+
+test "a result with no remainder can be typed back, and has the same value" (drawn: Count) {
+  for words in vocabularies() {
+    for whole in [0, 4000, 4003, Int(drawn)] {
+      for smallest in [3, 4003, 4003 * 5_000_000, Int(drawn)] {
+        value = Fraction.of(whole).add(Fraction.of(smallest, words.whole_size))
+        for place in Place.all {
+          expect typed_as(place, naming.write(value, words), words) == value
+        }
+      }
+    }
+  }
+}
