@@ -7,8 +7,7 @@
 - **Must the explanations of two figures agree?** We assume not. Each figure is judged by itself,
   from the given quantities, so two of them may round a shared step differently.
 - **Should a quantity that has two readings be refused?** We take one, and show its value on the
-  "Given" or "Author" line. `IV milia III unciae` is 4,003 unciae, though `MMMM III unciae` is
-  4000 1/4. A genitive is added, so `semis trientis` is 5/6, and not half of a third.
+  "Given" or "Author" line. A genitive is added, so `semis trientis` is 5/6, and not half of a third.
 
 ## Rules that must always hold
 1. The calculation is exact, however large or fine its numbers become.
@@ -20,6 +19,8 @@
 7. Adding a part to a vocabulary that names the 288th as its smallest never turns an explained figure
    into one that's not explained.
 8. A remainder typed back as it's printed is never read as another value.
+9. Any result that isn't negative, and is written in named parts with no remainder, can be typed back
+   and has the same value.
 
 ## Other rules
 - Only the results of steps are rounded, never a given quantity. Truncating goes toward zero, and

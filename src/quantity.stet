@@ -81,7 +81,7 @@ fn plural_at(words: [Token], at: Int) -> Bool {
 }
 
 // Latin puts a count on either side of its noun. If one quantity keeps to one side, then its last
-// plural shows which, and there's only one way to read it.
+// plural shows which.
 fn counts_come_first(words: [Token]) -> Bool {
   last = words.find_last_where(word => word.kind is :part(Meaning { is_plural: true, .. }))
     else return false
@@ -133,6 +133,15 @@ fn misplaced(word: Token) -> Mistake {
   Mistake { message: "\"{word.text}\" {reason}" }
 }
 
+// "IV milia III unciae" may be 4,000 and three unciae, or 4,003 unciae.
+fn two_readings(thousands: Str, rest: Str, plural: Str) -> Mistake {
+  Mistake {
+    message: "\"{thousands} milia {rest} {plural}\" has two readings, since \"milia\" may belong "
+      + "to the whole number or the count, so put the count after the plural: "
+      + "{thousands} milia {plural} {rest}, or {plural} {thousands} milia {rest}",
+  }
+}
+
 pub fn parse(words: [Token], vocabulary: Vocabulary) -> Quantity {
   claim if succeeds { reads_as(words, result.value, vocabulary) }
   claim if succeeds { result.text == words.map(word => word.text).join(" ") }
@@ -143,6 +152,10 @@ pub fn parse(words: [Token], vocabulary: Vocabulary) -> Quantity {
   var at = 0, value = Fraction.of(0)
   if take_number(words, edit at) is some(number) {
     if is_count_first and plural_at(words, at) {
+      if words[..at] is [thousands, _milia, rest] {
+        fail two_readings(thousands.text, rest.text, words[at].text)
+      }
+
       at = 0  // The number is that plural's count, so there's no whole number.
     } else {
       value = Fraction.whole(number)

@@ -30,7 +30,7 @@ test "a count may follow or precede its plural" {
 test "milia counts thousands" {
   expect value("XXVIII milia DCCC") == "28800"
   expect value("IV milia semis") == "4000 1/2"
-  expect value(each("scripula II milia XVI", "II milia XVI scripula")) == "7"
+  expect value(each("scripula II milia XVI", "nihil II milia XVI scripula")) == "7"
 }
 
 test "a quantity that could be misread is refused" {
@@ -56,8 +56,9 @@ test "whatever is written in named parts reads back as the same value" {
   }
 }
 
-test "a number below a thousand after milia belongs to it, even before a plural" {
-  expect value("II milia IV unciae") == "167"
+test "a number below a thousand after milia belongs to it" {
+  expect value("I II milia IV unciae") == "168"
+  expect complaint(each("II milia IV unciae", "II milia XVI scripula")).contains("has two readings")
   expect value("II milia CMXCIX") == "2999"
   expect value("II milia MCC unciae") == "2100"
 }
