@@ -266,3 +266,67 @@ test "a count that could belong to milia is refused, wherever the quantity is" w
     )
   })
 }
+
+test "author = I is refused, along with the other lines' mistakes" with scenarios {
+  with_tool(() => {
+    write_file("sheet", "X / VII\nauthor = I\n")
+    expect run_command("handout sheet")
+      == refusal(`sheet:2: "author" can't name a result (did you mean "author:"?)`)
+
+    write_file("sheet", "3/7 scripulum\nNote = I\nIV milia III unciae\npes\nI\n")
+    ended = run_command("handout sheet")
+    expect ended.exit_code == 1 and ended.stdout == ""
+    expect ended.stderr.lines().map(line => line.words().list()[1..3].join(" "))
+      == [`sheet:1: "3/7`, `sheet:2: "Note"`, `sheet:3: "IV`, "sheet:4: unknown"]
+  })
+}
+
+test "what only resembles a refused line is read" with scenarios {
+  sheet = """
+    3/7 * scripulum
+    3 / (7 scripulum)
+    X / VII uncia
+    IV milia unciae III
+    unciae IV milia III
+    IV milia III unciae II
+    authors = IV milia D III unciae
+    """
+  expected = """
+    3/7 * scripulum
+      Given     scripulum = 1/288
+      Step 1    3 ÷ 7 = 3/7
+                quincunx scripula III, remainder 3/7 scripulum
+      Step 2    3/7 × 1/288 = 1/672
+      Exactly   nihil, remainder 3/7 scripulum
+
+    3 / (7 scripulum)
+      Given     7 scripulum = 7 1/288
+      Step 3    3 ÷ 7 1/288 = 864/2017
+      Exactly   quincunx scripula III, remainder 741/2017 scripulum
+
+    X / VII uncia
+      Given     X = 10
+      Given     VII uncia = 7 1/12
+      Step 4    10 ÷ 7 1/12 = 1 7/17
+      Exactly   I triens semuncia duella scripula II, remainder 10/17 scripulum
+
+    IV milia unciae III
+      Given     IV milia unciae III = 4000 1/4
+      Exactly   IV milia quadrans
+
+    unciae IV milia III
+      Given     unciae IV milia III = 333 7/12
+      Exactly   CCCXXXIII septunx
+
+    IV milia III unciae II
+      Given     IV milia III unciae II = 4003 1/6
+      Exactly   IV milia III sextans
+
+    authors = IV milia D III unciae
+      Given     IV milia D III unciae = 4500 1/4
+      Exactly   IV milia D quadrans
+    """
+  with_tool(() => {
+    expect run_command("handout -", input: sheet) == CommandResult { stdout: "{expected}\n" }
+  })
+}
