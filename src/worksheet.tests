@@ -74,6 +74,38 @@ test "a name can't hide another meaning" {
   ]
 }
 
+// These come from the program's own list, so that a new label is tested too.
+fn labels() -> List<Text> {
+  message = complaints("auctor: I")[0]
+  listed = message.cut_text("expected ").1 else panic("the message lists the labels")
+  listed.trim_suffix(":)").replace(": or ", ":, ").split_text(":, ").map(label => "{label}")
+}
+
+test "a label that's given = for its colon is refused, in any mixture of cases" (
+  capitals: [Bool; 16],
+) {
+  for label in labels() {
+    var typed = ""
+    for at in 0..label.size {
+      letter = label[at..at + 1]
+      typed.add(if capitals[at] { letter.upper_ascii() } else { letter })
+    }
+
+    reason = if label.contains(" ") {
+      "must be a letter followed by letters, digits or _"
+    } else {
+      "can't name a result (did you mean \"{label}:\"?)"
+    }
+
+    expect complaints("I\n{typed}: I") == []
+    expect complaints("I\n{typed} = I") == ["2: \"{typed}\" {reason}"]
+  }
+}
+
+test "a name may contain a label" {
+  expect complaints("authors = I\nsubtitle = authors\nNote_1 = subtitle") == []
+}
+
 test "misplaced lines are reported" {
   expect complaints("author: I\ntitle: a\ntitle: b\nround to: nihil\nround to: I") == [
     "1: an author's figure needs a calculation above it",
