@@ -190,6 +190,11 @@ fn Reader.add_formula(edit self, name: Text?, text: Str) {
 
 fn Reader.define(edit self, name: Str, answer: Operand) {
   vocabulary.check_spelling(name)
+  label = "{name.lower_ascii()}:"
+  if entry_of(label) is not :unknown_label(_) {
+    fail Mistake { message: "\"{name}\" can't name a result (did you mean \"{label}\"?)" }
+  }
+
   if @vocabulary.meaning(name) is not none {
     fail Mistake { message: "\"{name}\" is in the vocabulary" }
   }
