@@ -1,14 +1,5 @@
 # Notes
 
-## Open questions about the spec
-- **May an author treat each step differently?** We assume so: each step's result may be kept,
-  truncated or rounded, to any of the units. That's generous: it explains 12 of the 25 figures that
-  are nearest to `X / VII * XI / III * V / XIII`. We could ask for one way of rounding throughout.
-- **Must the explanations of two figures agree?** We assume not. Each figure is judged by itself,
-  from the given quantities, so two of them may round a shared step differently.
-- **Should a quantity that has two readings be refused?** We take one, and show its value on the
-  "Given" or "Author" line. A genitive is added, so `semis trientis` is 5/6, and not half of a third.
-
 ## Rules that must always hold
 1. The calculation is exact, however large or fine its numbers become.
 2. The named parts plus the stated remainder always equal the exact result.
@@ -34,7 +25,7 @@
   author's figure of the same value. Figures are compared by value.
 - A result may be negative, and is then written as "minus (…)". A quantity can't be.
 - Whole numbers from 4,000 are written with "milia", and from 4,000,000 in digits. A number below
-  1,000 that follows "milia" belongs to it.
+  1,000 that follows "milia" belongs to it, except in the quantities that README.md says are refused.
 - Irregular numerals, such as IIX and IC, are unknown words. So are numerals with a bar over them.
 - Fraction words are read whatever their case, macrons or breves. Names of results keep their case,
   can be given only once, and can't be fraction words or be spelled with I, V, X, L, C, D and M alone.
