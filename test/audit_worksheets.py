@@ -50,7 +50,7 @@ def numeral(word):
 
 def spell(number):
     """Writes a number in digits, or in a numeral that only adds."""
-    if number >= 5000 or rng.random() < 0.3:
+    if number >= 5000 or rng.random() < 0.6:
         return str(number)
     word = ""
     for letter, value in reversed(LETTERS.items()):
@@ -103,6 +103,11 @@ class Vocabulary:
             if count:
                 words += [spell(count), word] if is_count_first else [word, spell(count)]
         return " ".join(words)
+
+    def mend(self, text):
+        """Puts ÷ in each division that would be refused for looking like a remainder."""
+        words = "|".join([*self.singulars, *self.plurals])
+        return re.sub(rf"\b(\d+ *)/(?= *\d+ (?:{words})\b)", r"\1÷", text)
 
     def read(self, text):
         """Adds up the named parts and the remainder of a result, or of a dropped amount."""
@@ -257,7 +262,7 @@ class Audit:
 
     def check_formula(self, formula):
         exact = self.sheet.exact
-        self.take(re.escape(formula.heading))
+        self.take(re.escape(self.words.mend(formula.heading)))
         for text, value in formula.givens:
             assert text.isdigit() or modern(self.take(f"Given +{text} = (.+)")[1]) == value
         for number in formula.numbers:
@@ -348,11 +353,17 @@ for _ in range(800):
     text = "\n".join(sheet.lines)
     run = subprocess.run(command, input=text, capture_output=True, encoding="utf-8")
     try:
+        if refused := [n for n, line in enumerate(sheet.lines, 1) if sheet.words.mend(line) != line]:
+            messages = "".join(f"uncia: -:{n}: .+ has two readings: .+\n" for n in refused)
+            assert (run.returncode, run.stdout) == (1, "") and re.fullmatch(messages, run.stderr)
+            seen["a division like a remainder"] += 1
+            text = sheet.words.mend(text)
+            run = subprocess.run(command, input=text, capture_output=True, encoding="utf-8")
         assert (run.returncode, run.stderr) == (0, "")
         Audit(sheet, run.stdout, is_hurried=bool(effort)).check()
     except Exception:
         print(command, sheet.words.singulars, text, run.stdout, run.stderr, sep="\n")
         raise
 
-# A change to the generator mustn't leave any of the eleven kinds of case untried.
-assert len(seen) == 11 and min(seen.values()) >= 20, seen
+# A change to the generator mustn't leave any of the twelve kinds of case untried.
+assert len(seen) == 12 and min(seen.values()) >= 20, seen
