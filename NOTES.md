@@ -12,6 +12,11 @@
 8. A remainder typed back as it's printed is never read as another value.
 9. Any result that isn't negative, and is written in named parts with no remainder, can be typed back
    and has the same value.
+10. A figure follows only when the displayed working leads from the carried figures to it, and "Does
+    not follow" only when no sequence of roundings does.
+11. A habit is said to fit just those counted figures that it reproduces.
+12. `--follow` only adds lines. Without them, the handout is the one that's printed without the option,
+    with the same exact results and verdicts.
 
 ## Other rules
 - Only the results of steps are rounded, never a given quantity. Truncating goes toward zero, and
@@ -20,7 +25,15 @@
   that's listed first, then to truncating. If the search runs out of effort, rounding in the same way
   at every step is still tried, and may be shown though a shorter explanation exists.
 - A sequence of roundings that leads to a division by zero explains nothing. A division by zero in the
-  exact working is a mistake, and is reported once the worksheet has no others.
+  exact working is a mistake, and is reported once the worksheet has no others. One that comes from
+  carried figures is no mistake, and the figure still follows if a rounding avoids it and gives the figure.
+- The working behind "Follows" is chosen as an explanation is, and its search gets the whole `--effort`
+  again.
+- A carried figure is listed once, in figure order, under the name that it was stated for. So if a has
+  a figure and `b = a` has none, `b * II` carries a.
+- A figure for a formula with no name is never carried, even if that formula is just a name.
+- Habits that tie are all printed, in the Compare table's order. A unit that's listed twice has its
+  rows twice, and so its habits too.
 - A result is written with the largest parts that fit, so it may be worded differently from an
   author's figure of the same value. Figures are compared by value.
 - A result may be negative, and is then written as "minus (…)". A quantity can't be.
