@@ -5,8 +5,10 @@ import ./rounding { Rounding }
 
 part proofs/calculation
 
-// `step` holds the position of an earlier step in the same list.
-pub type Operand = given(Fraction) | step(Size)
+pub type Operand =
+  | given(Fraction)
+  | carried(Fraction, figure_number: Int)  // an author's figure, which stands for a name
+  | step(Size)                             // the position of an earlier step in the same list
 
 // `number` is the step's label in the handout.
 pub data Step { number: Int, left: Operand, operator: Operator, right: Operand }
@@ -26,7 +28,7 @@ pub data DivisionByZero { step_number: Int }
 
 pub fn Operand.value(self, rows: [Row]) -> Fraction {
   match self {
-    :given(value) => value
+    :given(value) | :carried(value, _) => value
     :step(at) => rows[at].kept
   }
 }
@@ -34,7 +36,7 @@ pub fn Operand.value(self, rows: [Row]) -> Fraction {
 // Whether the operand has this value, once the first `done` rows have been worked out.
 pub spec fn Operand.stands_for(self, value: Fraction, rows: [Row], done: Int) -> Bool {
   match self {
-    :given(given) => value == given
+    :given(given) | :carried(given, _) => value == given
     :step(at) => at < done and at < rows.size and value == rows[at].kept
   }
 }
@@ -115,6 +117,18 @@ pub fn work_out_exactly(steps: [Step]) -> List<Row> {
 // The steps that lead to one answer.
 pub data Calculation { steps: List<Step>, answer: Operand }
 
+// The numbers of the figures that it carries, in order and once each.
+pub fn Calculation.carried(self) -> List<Int> {
+  var numbers = Set<Int>()
+  if @answer is :carried(_, number) { numbers.add(number) }
+  for step in @steps {
+    if step.left is :carried(_, number) { numbers.add(number) }
+    if step.right is :carried(_, number) { numbers.add(number) }
+  }
+
+  numbers.keys().sorted()
+}
+
 // Whether the rows are a correct working of the calculation, and end in the figure.
 pub spec fn reproduces(rows: [Row], task: Calculation, figure: Fraction) -> Bool {
   is_working_of(task.steps, rows) and task.answer.stands_for(figure, rows, rows.size)
@@ -129,7 +143,7 @@ pub spec fn is_numbered(steps: [Step], earlier: Int) -> Bool {
 // result of the step with the same number.
 spec fn Operand.matches(self, original: Operand, picked: [Step]) -> Bool {
   match original {
-    :given(_) => self == original
+    :given(_) | :carried(_, _) => self == original
     :step(was) => self is :step(at) and at < picked.size and picked[at].number == was + 1
   }
 }

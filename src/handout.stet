@@ -39,9 +39,9 @@ fn Page.add_step(edit self, row: Row) {
   )
 }
 
-fn Page.add_formula(edit self, heading: Str, formula: Formula) {
+fn Page.add_formula(edit self, name: Text?, text: Str, formula: Formula) {
   @gap()
-  @line(heading)
+  @line(if name is some(named) { "{named} = {text}" } else { text })
   for given in formula.quantities {
     if given.text != "{given.value}" { @labeled("Given", "{given.text} = {given.value}") }
   }
@@ -160,7 +160,7 @@ pub fn write(sheet: Worksheet, vocabulary: Vocabulary, work_limit: Int) -> Text 
         if at == 0 or sheet.items[at - 1] is not :note(_) { page.gap() }
         page.line(note)
       }
-      :formula(heading, formula) => page.add_formula(heading, formula)
+      :formula(name, text, formula) => page.add_formula(name, text, formula)
       :figure(figure, answer) => page.add_figure(figure, answer)
     }
   }

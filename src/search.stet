@@ -53,7 +53,7 @@ fn Search.spend(edit self) {
 
 fn value_of(operand: Operand, values: [Fraction]) -> read Fraction {
   match operand {
-    :given(value) => value
+    :given(value) | :carried(value, _) => value
     :step(at) => values[at]
   }
 }

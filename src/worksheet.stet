@@ -21,7 +21,10 @@ pub type Entry =
   | formula(name: Text?, text: Text)
   | unknown_label(Text)
 
-pub type Item = note(Text) | formula(heading: Text, Formula) | figure(Quantity, answer: Operand)
+pub type Item =
+  | note(Text)
+  | formula(name: Text?, text: Text, Formula)
+  | figure(Quantity, answer: Operand)
 
 pub type Worksheet {
   pub readonly title: Text?,
@@ -184,7 +187,7 @@ fn Reader.add_formula(edit self, name: Text?, text: Str) {
   if parsed is some(found) {
     @steps.extend(found.steps)
     @step_lines.grow_to(@steps.size, @line)
-    @items.push(:formula(if name is some(given) { "{given} = {text}" } else { text }, found))
+    @items.push(:formula(name, text, found))
   }
 }
 

@@ -158,7 +158,7 @@ fn typed_as(place: Place, text: Str, words: Vocabulary) -> Fraction? {
 
   parsed = parse(lines, words) catch Problems { .. } { return none }
   match parsed.items.last() {
-    some(:formula(_, found)) => found.answer.value(parsed.rows)
+    some(:formula(_, _, found)) => found.answer.value(parsed.rows)
     some(:figure(found, _)) => found.value
     else => parsed.units[0].size
   }
