@@ -1,10 +1,11 @@
 // Lays out the working of a worksheet as plain text.
 import printf
 import unicode
-import ./calculation { Calculation, Operand, Row }
+import ./calculation { Calculation, DivisionByZero, Operand, Row }
 import ./formula { Formula }
 import ./fraction { Fraction }
 import ./naming
+import ./passage { Figure, Passage }
 import ./quantity { Quantity }
 import ./rounding { Rounding }
 import ./verdict
@@ -89,10 +90,12 @@ fn Page.add_habits(edit self, task: Calculation, figure: Fraction) {
   }
 }
 
+fn roundings_in(working: [Row]) -> Int { working.count(row => row.kept != row.exact) }
+
+fn roundings_text(count: Int) -> Text { count.with_noun("rounding", "roundings") }
+
 // Shows every step, so that a reader can follow it from the given quantities to the figure.
-fn Page.add_explanation(edit self, working: [Row], answer: Operand) {
-  count = working.count(row => row.kept != row.exact)
-  @labeled("Verdict", "Explained by {count.with_noun("rounding", "roundings")}:")
+fn Page.add_working(edit self, working: [Row], answer: Operand) {
   for row in working {
     @add_step(row)
     if row.rounding is some(rounding) and row.kept != row.exact {
@@ -102,6 +105,19 @@ fn Page.add_explanation(edit self, working: [Row], answer: Operand) {
   }
 
   @labeled("Giving", "{answer.value(working)}, which is the author's figure")
+}
+
+fn Page.add_explanation(edit self, working: [Row], answer: Operand) {
+  @labeled("Verdict", "Explained by {roundings_text(roundings_in(working))}:")
+  @add_working(working, answer)
+}
+
+fn Page.add_undecided(edit self, label: Str, untried_from: Int) {
+  @labeled(
+    label,
+    "Undecided: the search stopped among sequences of {roundings_text(untried_from)}.",
+  )
+  @labeled("", "A larger --effort, or fewer units to round to, may settle it.")
 }
 
 fn Page.add_figure(edit self, figure: Quantity, answer: Operand) {
@@ -134,21 +150,67 @@ fn Page.add_figure(edit self, figure: Quantity, answer: Operand) {
       @labeled("Verdict", "Not explained: there is no step to round.")
     :not_explained =>
       @labeled("Verdict", "Not explained: no mixture of these roundings gives the figure.")
-    :undecided(untried_from) => {
-      @labeled(
-        "Verdict",
-        "Undecided: the search stopped among sequences of {untried_from.with_noun("rounding", "roundings")}.",
-      )
-      @labeled("", "A larger --effort, or fewer units to round to, may settle it.")
-    }
+    :undecided(untried_from) => @add_undecided("Verdict", untried_from)
   }
 }
 
-// `work_limit` is how many operations the search may spend on each of the author's figures.
-pub fn write(sheet: Worksheet, vocabulary: Vocabulary, work_limit: Int) -> Text {
-  claim never uses Page.add_explanation except [Page.add_figure]
+fn Page.unrounded_result(self, task: Calculation) -> Text {
+  rows = calculation.work_out_exactly(task.steps) catch DivisionByZero { .. } {
+    return "a division by zero"
+  }
 
-  var page = Page { sheet, vocabulary, work_limit }
+  @roman(task.answer.value(rows))
+}
+
+// Says whether a figure follows from those that it carries, if there are any.
+fn Page.add_following(edit self, figure: Figure, followed: Passage) {
+  // What's judged is this figure, by its remaining steps, with the same units and all the effort.
+  claim before verdict.follow(judged, value, units, work_limit) {
+    judged.is_picked_from(figure.answer, followed.steps)
+      and value == figure.value
+      and units == old @sheet.units
+      and work_limit == old @work_limit
+  }
+
+  // The only working that's shown is the one that the figure follows by.
+  claim before Page.add_working(_, shown, _) {
+    last verdict.follow returned :follows(found) and shown == found
+  }
+
+  task = followed.leading_to(figure)
+  carried = task.carried()
+  if carried.is_empty() { return }
+
+  for number in carried {
+    source = followed.figures[number - 1]
+    @labeled("Carried", "{source.subject} = {source.value}, from figure {number}")
+  }
+
+  @labeled("Leads to", @unrounded_result(task))
+  match verdict.follow(task, figure.value, @sheet.units, @work_limit) {
+    :follows(working) => {
+      count = roundings_in(working)
+      how = if count == 0 { "with no rounding" } else { "by {roundings_text(count)}" }
+      @labeled("Then", "Follows {how}:")
+      @add_working(working, task.answer)
+    }
+    :does_not_follow => @labeled("Then", "Does not follow.")
+    :undecided(untried_from) => @add_undecided("Then", untried_from)
+  }
+}
+
+// `work_limit` is how many operations each search may spend on one of the author's figures.
+pub fn write(
+  sheet: Worksheet,
+  vocabulary: Vocabulary,
+  work_limit: Int,
+  should_follow: Bool = false,
+) -> Text {
+  claim never uses Page.add_explanation except [Page.add_figure]
+  claim never uses Page.add_working except [Page.add_explanation, Page.add_following]
+
+  followed: Passage? = if should_follow { Passage.of(sheet, vocabulary) } else { none }
+  var page = Page { sheet, vocabulary, work_limit }, figure_count = 0
   if sheet.title is some(title) {
     page.line(title)
     page.line("=".repeat(unicode.display_width(title)))
@@ -161,7 +223,11 @@ pub fn write(sheet: Worksheet, vocabulary: Vocabulary, work_limit: Int) -> Text 
         page.line(note)
       }
       :formula(name, text, formula) => page.add_formula(name, text, formula)
-      :figure(figure, answer) => page.add_figure(figure, answer)
+      :figure(figure, answer) => {
+        page.add_figure(figure, answer)
+        if followed is some(whole) { page.add_following(whole.figures[figure_count], whole) }
+        figure_count += 1
+      }
     }
   }
 

@@ -86,3 +86,51 @@ test "a search that was cut short says so" {
                 A larger --effort, or fewer units to round to, may settle it.
     """)
 }
+
+fn followed(text: Str, work_limit: Int = 100_000) -> Text {
+  latin = vocabulary.standard()
+  write(worksheet.parse(text, latin), latin, work_limit, should_follow: true).trim_suffix("\n")
+}
+
+test "a figure follows by the fewest roundings of the remaining steps" {
+  expect followed("round to: I\na = 3 * 3\nauthor: X\n1 + 1\na / 4 * II semis / 2\nauthor: II")
+    .contains("""
+        Carried   a = 10, from figure 1
+        Leads to  III sescuncia
+        Then      Follows by 2 roundings:
+        Step 3    10 ÷ 4 = 2 1/2
+                  truncate to whole number: 2, dropping 1/2 (semis)
+        Step 4    2 × 2 1/2 = 5
+        Step 5    5 ÷ 2 = 2 1/2
+                  truncate to whole number: 2, dropping 1/2 (semis)
+        Giving    2, which is the author's figure
+      """)
+}
+
+test "a carried figure is never rounded" {
+  expect followed("a = V / II\nauthor: II semis\n{each("a * II\nauthor: IV", "a\nauthor: II")}")
+    .contains("Then      Does not follow.")
+}
+
+test "a figure may follow by a rounding that avoids a division by zero" {
+  expect followed("round to: I\na = II\nauthor: I\nI / (a / II - semis)\nauthor: II").contains("""
+      Leads to  a division by zero
+      Then      Follows by 1 rounding:
+      Step 1    1 ÷ 2 = 1/2
+                round to whole number: 1, adding 1/2 (semis)
+    """)
+}
+
+test "a search from the carried figures that was cut short says so" {
+  expect followed("a = X\nauthor: X\na / 7 * 3\nauthor: C", work_limit: 2).contains("""
+      Then      Undecided: the search stopped among sequences of 1 rounding.
+                A larger --effort, or fewer units to round to, may settle it.
+    """)
+}
+
+test "the search from the carried figures gets as far as the verdict's" {
+  lines = followed("a = X\nauthor: X\na / 7 * 7\nauthor: IX", work_limit: each(1..60)).lines()
+  [_, judged] =
+    lines.filter_map(line => line.strip_prefix("  Verdict   ")) else panic("there are two figures")
+  expect lines.has("  Then      {judged.replace("Explained", "Follows")}")
+}

@@ -17,9 +17,13 @@ data Options {
 type Effort = Int where it >= 1
 
 type Command =
-  | handout(worksheet: cli.FileOrDash)  // print the working of a worksheet file
-  | calc(formula: Text, Calc)           // print the working of one formula
-  | vocabulary                          // print the vocabulary, ready to be saved and edited
+  | handout(worksheet: cli.FileOrDash, Handout)  // print the working of a worksheet file
+  | calc(formula: Text, Calc)  // print the working of one formula
+  | vocabulary  // print the vocabulary, ready to be saved and edited
+
+data Handout {
+  follow: Bool,  // also work on from the author's own figures, and end with a summary
+}
 
 // These are lists, since an optional would keep only the last use of its option.
 data Calc {
@@ -61,13 +65,14 @@ fn run(options: Options) -> Text {
     :calc(formula, calc) => worksheet.from_entries(calc_entries(formula, calc), words) catch e {
       fail Failure.mistakes(none, e)
     }
-    :handout(file) => {
+    :handout(file, _) => {
       text = read_text(file.path(), file.text())
       worksheet.parse(text, words) catch e { fail Failure.mistakes(file.text(), e) }
     }
   }
 
-  handout.write(sheet, words, options.effort)
+  should_follow = options.command is :handout(_, chosen) and chosen.follow
+  handout.write(sheet, words, options.effort, should_follow)
 }
 
 fn report(exit_code: u8, message: Str) -> u8 {

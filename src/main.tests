@@ -330,3 +330,16 @@ test "what only resembles a refused line is read" with scenarios {
     expect run_command("handout -", input: sheet) == CommandResult { stdout: "{expected}\n" }
   })
 }
+
+test "only handout takes --follow" with scenarios {
+  with_tool(() => {
+    write_file("sheet", "a = I\nauthor: II\na\nauthor: II\n")
+    expect run_command(each("handout sheet --follow", "handout --follow sheet")).stdout
+      .contains("Carried")
+    expect not run_command("handout sheet").stdout.contains("Carried")
+    for command in ["calc I --follow", "--follow calc I", "vocabulary --follow"] {
+      ended = run_command(command)
+      expect ended.exit_code == 2 and ended.stdout == "" and ended.stderr.contains("--follow")
+    }
+  })
+}

@@ -134,6 +134,27 @@ pub fn judge(task: Calculation, figure: Fraction, units: [Unit], work_limit: Int
   }
 }
 
+// Whether a figure follows from those that its calculation carries.
+pub type Following = follows(working: List<Row>) | does_not_follow | undecided(untried_from: Int)
+
+// Judges a figure by the steps that remain after the carried figures.
+pub fn follow(task: Calculation, figure: Fraction, units: [Unit], work_limit: Int) -> Following {
+  claim if result is :follows(working) { explains(working, task, figure, units) }
+  claim if result is :does_not_follow {
+    every rows: List<Row> { not explains(rows, task, figure, units) }
+  }
+
+  match judge(task, figure, units, work_limit) {
+    :exact => {
+      unrounded = List<Rounding?>.filled(task.steps.size, none)
+      :follows(replay(unrounded, task, figure) else panic("an exact figure needs no rounding"))
+    }
+    :explained(working) => :follows(working)
+    :not_explained => :does_not_follow
+    :undecided(untried_from) => :undecided(untried_from)
+  }
+}
+
 // However an author works through a whole worksheet, rounding to its units, the figure that results
 // is never called not explained. If nothing was rounded, it's the only figure that's called exact.
 pub proof fn is_fair_to_author(
