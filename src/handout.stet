@@ -8,6 +8,7 @@ import ./naming
 import ./passage { Figure, Passage }
 import ./quantity { Quantity }
 import ./rounding { Rounding }
+import ./summary { Carrying, Finding, VerdictKind }
 import ./verdict
 import ./vocabulary { Vocabulary }
 import ./worksheet { Worksheet }
@@ -120,7 +121,7 @@ fn Page.add_undecided(edit self, label: Str, untried_from: Int) {
   @labeled("", "A larger --effort, or fewer units to round to, may settle it.")
 }
 
-fn Page.add_figure(edit self, figure: Quantity, answer: Operand) {
+fn Page.add_figure(edit self, figure: Quantity, answer: Operand) -> VerdictKind {
   // What's judged is this figure, by the worksheet's own calculation and units.
   claim before verdict.judge(judged, value, units, _) {
     judged.is_picked_from(answer, old @sheet.steps)
@@ -143,7 +144,8 @@ fn Page.add_figure(edit self, figure: Quantity, answer: Operand) {
     if not task.steps.is_empty() { @add_habits(task, figure.value) }
   }
 
-  match verdict.judge(task, figure.value, @sheet.units, @work_limit) {
+  outcome = verdict.judge(task, figure.value, @sheet.units, @work_limit)
+  match outcome {
     :exact => @labeled("Verdict", "Exact: nothing was dropped.")
     :explained(working) => @add_explanation(working, task.answer)
     :not_explained if task.steps.is_empty() =>
@@ -152,6 +154,8 @@ fn Page.add_figure(edit self, figure: Quantity, answer: Operand) {
       @labeled("Verdict", "Not explained: no mixture of these roundings gives the figure.")
     :undecided(untried_from) => @add_undecided("Verdict", untried_from)
   }
+
+  summary.verdict_kind(outcome)
 }
 
 fn Page.unrounded_result(self, task: Calculation) -> Text {
@@ -163,7 +167,7 @@ fn Page.unrounded_result(self, task: Calculation) -> Text {
 }
 
 // Says whether a figure follows from those that it carries, if there are any.
-fn Page.add_following(edit self, figure: Figure, followed: Passage) {
+fn Page.add_following(edit self, figure: Figure, followed: Passage) -> Carrying? {
   // What's judged is this figure, by its remaining steps, with the same units and all the effort.
   claim before verdict.follow(judged, value, units, work_limit) {
     judged.is_picked_from(figure.answer, followed.steps)
@@ -179,7 +183,7 @@ fn Page.add_following(edit self, figure: Figure, followed: Passage) {
 
   task = followed.leading_to(figure)
   carried = task.carried()
-  if carried.is_empty() { return }
+  if carried.is_empty() { return none }
 
   for number in carried {
     source = followed.figures[number - 1]
@@ -187,7 +191,8 @@ fn Page.add_following(edit self, figure: Figure, followed: Passage) {
   }
 
   @labeled("Leads to", @unrounded_result(task))
-  match verdict.follow(task, figure.value, @sheet.units, @work_limit) {
+  outcome = verdict.follow(task, figure.value, @sheet.units, @work_limit)
+  match outcome {
     :follows(working) => {
       count = roundings_in(working)
       how = if count == 0 { "with no rounding" } else { "by {roundings_text(count)}" }
@@ -196,6 +201,23 @@ fn Page.add_following(edit self, figure: Figure, followed: Passage) {
     }
     :does_not_follow => @labeled("Then", "Does not follow.")
     :undecided(untried_from) => @add_undecided("Then", untried_from)
+  }
+
+  Carrying { figures: carried, outcome: summary.following_kind(outcome) }
+}
+
+fn Page.add_summary(edit self, followed: Passage, findings: [Finding]) {
+  @gap()
+  @line("Summary")
+  for at, figure in followed.figures {
+    finding = findings[at]
+    variant = if figure.is_variant { " (variant)" } else { "" }
+    outcome = if finding.carrying is some(carrying) { "; {carrying.outcome.words}" } else { "" }
+    @line("  {figure.number}. {figure.subject}{variant}: {finding.verdict.words}{outcome}")
+  }
+
+  for slip in summary.slips(findings) {
+    @labeled("Slip", "figure {slip.figure_number}, {slip.source.words}")
   }
 }
 
@@ -210,7 +232,7 @@ pub fn write(
   claim never uses Page.add_working except [Page.add_explanation, Page.add_following]
 
   followed: Passage? = if should_follow { Passage.of(sheet, vocabulary) } else { none }
-  var page = Page { sheet, vocabulary, work_limit }, figure_count = 0
+  var page = Page { sheet, vocabulary, work_limit }, findings = List<Finding>()
   if sheet.title is some(title) {
     page.line(title)
     page.line("=".repeat(unicode.display_width(title)))
@@ -224,12 +246,16 @@ pub fn write(
       }
       :formula(name, text, formula) => page.add_formula(name, text, formula)
       :figure(figure, answer) => {
-        page.add_figure(figure, answer)
-        if followed is some(whole) { page.add_following(whole.figures[figure_count], whole) }
-        figure_count += 1
+        judged = page.add_figure(figure, answer)
+        whole = followed else continue
+        numbered = whole.figures[findings.size]
+        carrying = page.add_following(numbered, whole)
+        findings.push(Finding { is_variant: numbered.is_variant, verdict: judged, carrying })
       }
     }
   }
+
+  if followed is some(whole) and not findings.is_empty() { page.add_summary(whole, findings) }
 
   page.text
 }

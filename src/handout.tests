@@ -134,3 +134,30 @@ test "the search from the carried figures gets as far as the verdict's" {
     lines.filter_map(line => line.strip_prefix("  Verdict   ")) else panic("there are two figures")
   expect lines.has("  Then      {judged.replace("Explained", "Follows")}")
 }
+
+test "the summary says which searches were cut short, and calls neither figure a slip" {
+  expect followed("a = 10 / 7\nauthor: X\na / 7 * 3  # c\nauthor: C", work_limit: 2).contains("""
+
+    Summary
+      1. a: Undecided
+      2. a / 7 * 3: Undecided; undecided
+    """)
+  expect not followed("a = 10 / 7\nauthor: X\na / 7 * 3\nauthor: C", work_limit: 2).contains("Slip")
+}
+
+test "a slip's line gives the source that its witnesses point to" {
+  for (figure, source) in [
+    ("XXII", "perhaps the author's"),
+    ("XX", "perhaps a copyist's"),
+    ("C", "source unknown"),
+  ] {
+    expect followed("a = X\nauthor: XI\na * II\nauthor: {figure}")
+      .lines()
+      .has("  Slip      figure 1, {source}")
+  }
+}
+
+test "without figures there is no summary" {
+  text = each("", "title: t", "a = X / VII\na * II")
+  expect followed(text) == handout(text)
+}
