@@ -4,6 +4,7 @@ import unicode
 import ./calculation { Calculation, DivisionByZero, Operand, Row }
 import ./formula { Formula }
 import ./fraction { Fraction }
+import ./habits
 import ./naming
 import ./passage { Figure, Passage }
 import ./quantity { Quantity }
@@ -218,6 +219,17 @@ fn Page.add_summary(edit self, followed: Passage, findings: [Finding]) {
 
   for slip in summary.slips(findings) {
     @labeled("Slip", "figure {slip.figure_number}, {slip.source.words}")
+  }
+
+  best = habits.best(followed, @sheet.units)
+  if best.is_empty() { @labeled("Habit", "none fits") }
+  for habit in best {
+    numbers = habit.missed.map(number => "{number}").join(", ")
+    missed = if numbers.is_empty() { "" } else { "; figures missed: {numbers}" }
+    @labeled(
+      "Habit",
+      "{describe(habit.rounding)} fits {habit.fit_count()} of {habit.counted}{missed}",
+    )
   }
 }
 

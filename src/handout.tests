@@ -136,13 +136,13 @@ test "the search from the carried figures gets as far as the verdict's" {
 }
 
 test "the summary says which searches were cut short, and calls neither figure a slip" {
-  expect followed("a = 10 / 7\nauthor: X\na / 7 * 3  # c\nauthor: C", work_limit: 2).contains("""
+  expect followed("a = 10 / 7\nauthor: X\na / 7 * 3  # c\nauthor: C", work_limit: 2).ends_with("""
 
     Summary
       1. a: Undecided
       2. a / 7 * 3: Undecided; undecided
+      Habit     none fits
     """)
-  expect not followed("a = 10 / 7\nauthor: X\na / 7 * 3\nauthor: C", work_limit: 2).contains("Slip")
 }
 
 test "a slip's line gives the source that its witnesses point to" {
@@ -160,4 +160,12 @@ test "a slip's line gives the source that its witnesses point to" {
 test "without figures there is no summary" {
   text = each("", "title: t", "a = X / VII\na * II")
   expect followed(text) == handout(text)
+}
+
+test "a habit's line lists the figures that it misses" {
+  expect followed("round to: I\n1 / 3\nauthor: triens\n7 / 2\nauthor: IV\n1 + 1\nauthor: V")
+    .ends_with("""
+        Slip      figure 3, source unknown
+        Habit     round to whole number fits 1 of 3; figures missed: 1, 3
+      """)
 }
