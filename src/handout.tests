@@ -169,3 +169,15 @@ test "a habit's line lists the figures that it misses" {
         Habit     round to whole number fits 1 of 3; figures missed: 1, 3
       """)
 }
+
+test "a wrong total of five stated results does not follow, though its verdict is undecided" {
+  var text = ""
+  for (diameter, area) in [(9, 7), (11, 8), (13, 10), (15, 11), (17, 13)] {
+    text.add("a{diameter} = {diameter} * 11 / 14\nauthor: {area}\n")
+  }
+
+  total = "a9 + a11 + a13 + a15 + a17"
+  expect followed("{text}{total}\nauthor: LX", work_limit: 1000)
+    .lines()
+    .has("  6. {total}: Undecided; does not follow")
+}
