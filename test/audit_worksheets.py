@@ -338,7 +338,7 @@ class Audit:
                 values[number], count = kept, count + 1
                 seen["a negative result is rounded"] += exact < 0
         shown = self.take("Giving +(.+), which is the author's figure")[1]
-        assert modern(shown) == values[figure.answer] == figure.value
+        assert modern(shown) == value_of(figure.answer, values) == figure.value
         return count
 
 
@@ -346,24 +346,31 @@ def side(difference):
     return "below" if difference < 0 else "above"
 
 
-for _ in range(800):
-    sheet = Worksheet(Vocabulary())
-    effort = ["--effort", str(rng.randint(1, 40))] if rng.random() < 0.25 else []
-    command = [os.environ["PROGRAM"], "handout", "-", *sheet.words.options, *effort]
-    text = "\n".join(sheet.lines)
-    run = subprocess.run(command, input=text, capture_output=True, encoding="utf-8")
-    try:
-        if refused := [n for n, line in enumerate(sheet.lines, 1) if sheet.words.mend(line) != line]:
-            messages = "".join(f"uncia: -:{n}: .+ has two readings: .+\n" for n in refused)
-            assert (run.returncode, run.stdout) == (1, "") and re.fullmatch(messages, run.stderr)
-            seen["a division like a remainder"] += 1
-            text = sheet.words.mend(text)
-            run = subprocess.run(command, input=text, capture_output=True, encoding="utf-8")
-        assert (run.returncode, run.stderr) == (0, "")
-        Audit(sheet, run.stdout, is_hurried=bool(effort)).check()
-    except Exception:
-        print(command, sheet.words.singulars, text, run.stdout, run.stderr, sep="\n")
-        raise
+def main():
+    for _ in range(800):
+        sheet = Worksheet(Vocabulary())
+        effort = ["--effort", str(rng.randint(1, 40))] if rng.random() < 0.25 else []
+        command = [os.environ["PROGRAM"], "handout", "-", *sheet.words.options, *effort]
+        text = "\n".join(sheet.lines)
+        run = subprocess.run(command, input=text, capture_output=True, encoding="utf-8")
+        try:
+            numbered = enumerate(sheet.lines, 1)
+            if refused := [n for n, line in numbered if sheet.words.mend(line) != line]:
+                messages = "".join(f"uncia: -:{n}: .+ has two readings: .+\n" for n in refused)
+                assert (run.returncode, run.stdout) == (1, "")
+                assert re.fullmatch(messages, run.stderr)
+                seen["a division like a remainder"] += 1
+                text = sheet.words.mend(text)
+                run = subprocess.run(command, input=text, capture_output=True, encoding="utf-8")
+            assert (run.returncode, run.stderr) == (0, "")
+            Audit(sheet, run.stdout, is_hurried=bool(effort)).check()
+        except Exception:
+            print(command, sheet.words.singulars, text, run.stdout, run.stderr, sep="\n")
+            raise
 
-# A change to the generator mustn't leave any of the twelve kinds of case untried.
-assert len(seen) == 12 and min(seen.values()) >= 20, seen
+    # A change to the generator mustn't leave any of the twelve kinds of case untried.
+    assert len(seen) == 12 and min(seen.values()) >= 20, seen
+
+
+if __name__ == "__main__":
+    main()

@@ -30,3 +30,26 @@ awk 'BEGIN {
 }' > sheet
 "$PROGRAM" handout sheet > out
 expect_count 1 'Undecided'
+
+# Many figures that are carried, and one total that carries them all.
+awk 'BEGIN {
+  for (i = 1; i <= 20000; i++)
+    printf "a%d = %d\nauthor: %d\na%d * II\nauthor: %d\n", i, i, i + 1, i, 2 * i + 2
+  printf "nihil"
+  for (i = 1; i <= 20000; i++) printf " + a%d", i
+  print "\nauthor: 200010000"
+}' > sheet
+"$PROGRAM" handout sheet --follow > out
+expect_count 40000 'Carried'
+expect_count 20000 "perhaps the author's"
+expect_count 1 'Exact; does not follow'
+expect_count 6 'fits 20000 of 20001; figures missed: 40001'
+
+# A wrong total of five stated results, at the usual effort.
+awk 'BEGIN {
+  for (i = 1; i <= 5; i++)
+    printf "a%d = %d uncia scripulum * 11 / 14\nauthor: %d quincunx scripulum\n", i, 2 * i, i
+  print "a1 + a2 + a3 + a4 + a5\nauthor: C"
+}' > sheet
+"$PROGRAM" handout sheet --follow > out
+expect_count 1 'Undecided; does not follow'
