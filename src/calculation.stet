@@ -117,8 +117,18 @@ pub fn work_out_exactly(steps: [Step]) -> List<Row> {
 // The steps that lead to one answer.
 pub data Calculation { steps: List<Step>, answer: Operand }
 
+spec fn Operand.carries(self, figure_number: Int) -> Bool {
+  self is :carried(_, number) and number == figure_number
+}
+
 // The numbers of the figures that it carries, in order and once each.
 pub fn Calculation.carried(self) -> List<Int> {
+  claim every number: Int {
+    result.has(number)
+      == (@answer.carries(number)
+        or any step in @steps { step.left.carries(number) or step.right.carries(number) })
+  }
+
   var numbers = Set<Int>()
   if @answer is :carried(_, number) { numbers.add(number) }
   for step in @steps {

@@ -38,6 +38,10 @@ fn try_habit(rounding: Rounding, followed: Passage) -> Habit {
         and not reproduces(rounding, followed.leading_to(figure), figure.value))
   }
 
+  claim result.counted - result.missed.size == followed.figures.count(
+    figure => is_counted(figure) and reproduces(rounding, followed.leading_to(figure), figure.value)
+  )
+
   var missed = List<Int>()
   for figure in followed.figures {
     if is_counted(figure) and not fits(rounding, followed.leading_to(figure), figure.value) {

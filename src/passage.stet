@@ -55,6 +55,15 @@ fn Passage.add_formula(edit self, name: Text?, text: Str, vocabulary: Vocabulary
 }
 
 fn Passage.add_figure(edit self, value: Fraction) {
+  // The figure belongs to the latest calculation, and is a variant unless it's the first.
+  claim old @latest is some(above)
+    and @figures.last() is some(added)
+    and @figures == old @figures + [added]
+    and added.value == value
+    and added.answer == above.answer
+    and added.is_variant == above.has_figure
+    and @latest == Latest { ..above, has_figure: true }
+
   // A main figure stands for its own name from now on. No other name changes.
   claim every name: Text {
     if old @latest is some(latest) and latest.name == name and not latest.has_figure {

@@ -39,11 +39,28 @@ pub fn answer_by_habit(rounding: Rounding, task: Calculation) -> Fraction? {
     }
   }
 
+  // The habit can give no other answer.
+  claim every other: List<Row> {
+    every figure: Fraction {
+      if reproduces(other, task, figure) and other.all(row => row.rounding == rounding) {
+        result == figure
+      }
+    }
+  }
+
   rows = calculation.work_out(
     task.steps,
     at_every_step(rounding, task),
   ) catch DivisionByZero { .. } {
     return none
+  }
+
+  prove every other: List<Row> {
+    if calculation.is_working_of(task.steps, other) and other.all(row => row.rounding == rounding) {
+      every at in 0..rows.size { rows[at].kept == other[at].kept }
+    }
+  } by {
+    calculation.workings_agree(task.steps, rows, other, rows.size)
   }
 
   task.answer.value(rows)
