@@ -27,8 +27,7 @@
 - A sequence of roundings that leads to a division by zero explains nothing. A division by zero in the
   exact working is a mistake, and is reported once the worksheet has no others. One that comes from
   carried figures is no mistake, and the figure still follows if a rounding avoids it and gives the figure.
-- The working behind "Follows" is chosen as an explanation is, and its search gets the whole `--effort`
-  again.
+- The working behind "Follows" is chosen as an explanation is.
 - A carried figure is listed once, in figure order, under the name that it was stated for. So if a has
   a figure and `b = a` has none, `b * II` carries a.
 - A figure for a formula with no name is never carried, even if that formula is just a name.
