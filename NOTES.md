@@ -1,9 +1,17 @@
 # Notes
 
+## Open question
+May `--write-in` give a remainder to a value that has an exact name? Its ticket makes a remainder of
+whatever the listed parts leave, so with `--write-in uncia`, 1 1/8 would be "I uncia, remainder 1/2
+uncia". That breaks rule 3, which the ticket doesn't mention, so the rule is kept. For just those
+values, what the listed parts leave is written in the vocabulary's smaller parts: "I uncia semuncia".
+The same goes for an amount in brackets. If the remainder is wanted, rule 3 has to change.
+
 ## Rules that must always hold
 1. The calculation is exact, however large or fine its numbers become.
 2. The named parts plus the stated remainder always equal the exact result.
-3. A result that has an exact name is never given a remainder.
+3. A result that has an exact name is never given a remainder. The whole vocabulary decides what has
+   a name, whatever `--write-in` lists.
 4. An author's figure is called explained only when a displayed sequence of roundings reproduces it.
 5. A figure is called not explained only when every sequence of roundings has been tried.
 6. Unknown words are reported and never skipped.
@@ -17,6 +25,8 @@
 11. A habit is said to fit just those counted figures that it reproduces.
 12. `--follow` only adds lines. Without them, the handout is the one that's printed without the option,
     with the same exact results and verdicts.
+13. `--write-in` changes only the wording. Every value, verdict, rounding, slip and habit is the same
+    with it as without.
 
 ## Other rules
 - Only the results of steps are rounded, never a given quantity. Truncating goes toward zero, and
@@ -33,8 +43,12 @@
 - A figure for a formula with no name is never carried, even if that formula is just a name.
 - Habits that tie are all printed, in the Compare table's order. A unit that's listed twice has its
   rows twice, and so its habits too.
-- A result is written with the largest parts that fit, so it may be worded differently from an
-  author's figure of the same value. Figures are compared by value.
+- A result is written with the largest parts that fit, of those that `--write-in` lists or else of
+  them all, so it may be worded differently from an author's figure of the same value. Figures are
+  compared by value.
+- A listed part is written with the vocabulary's first words for it, whichever word listed it.
+- Every mistake in the list of `--write-in` is reported, with no file or line, and then those in the
+  calculation. A faulty vocabulary or an unreadable file is reported by itself.
 - A result may be negative, and is then written as "minus (…)". A quantity can't be.
 - Whole numbers from 4,000 are written with "milia", and from 4,000,000 in digits. A number below
   1,000 that follows "milia" belongs to it, except in the quantities that README.md says are refused.
