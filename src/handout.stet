@@ -11,12 +11,12 @@ import ./quantity { Quantity }
 import ./rounding { Rounding }
 import ./summary { Carrying, Finding, VerdictKind }
 import ./verdict
-import ./vocabulary { Vocabulary }
+import ./wording { Wording }
 import ./worksheet { Worksheet }
 
 const label_width = 9
 
-type Page { sheet: read Worksheet, vocabulary: read Vocabulary, work_limit: Int, text: Text = "" }
+type Page { sheet: read Worksheet, wording: read Wording, work_limit: Int, text: Text = "" }
 
 fn Page.line(edit self, text: Str) {
   @text.add("{printf.replace_control_chars(text.replace("\t", " "))}\n")
@@ -28,7 +28,7 @@ fn Page.gap(edit self) {
 
 fn Page.labeled(edit self, label: Str, text: Str) { @line("  {label.pad_end(label_width)} {text}") }
 
-fn Page.roman(self, value: Fraction) -> Text { naming.write(value, @vocabulary) }
+fn Page.roman(self, value: Fraction) -> Text { naming.write(value, @wording) }
 
 // Brackets keep a minus sign from being taken for the operation.
 fn operand_text(value: Fraction) -> Text {
@@ -64,7 +64,7 @@ fn side(value: Fraction, other: Fraction) -> Str {
 
 // Gives the size of a difference both ways, as in "1/672 (3/7 scripulum)".
 fn Page.amount(self, difference: Fraction) -> Text {
-  "{difference.abs()} ({naming.write_amount(difference, @vocabulary)})"
+  "{difference.abs()} ({naming.write_amount(difference, @wording)})"
 }
 
 fn describe(rounding: Rounding) -> Text {
@@ -236,15 +236,15 @@ fn Page.add_summary(edit self, followed: Passage, findings: [Finding]) {
 // `work_limit` is how many operations each search may spend on one of the author's figures.
 pub fn write(
   sheet: Worksheet,
-  vocabulary: Vocabulary,
+  wording: Wording,
   work_limit: Int,
   should_follow: Bool = false,
 ) -> Text {
   claim never uses Page.add_explanation except [Page.add_figure]
   claim never uses Page.add_working except [Page.add_explanation, Page.add_following]
 
-  followed: Passage? = if should_follow { Passage.of(sheet, vocabulary) } else { none }
-  var page = Page { sheet, vocabulary, work_limit }, findings = List<Finding>()
+  followed: Passage? = if should_follow { Passage.of(sheet, wording.vocabulary) } else { none }
+  var page = Page { sheet, wording, work_limit }, findings = List<Finding>()
   if sheet.title is some(title) {
     page.line(title)
     page.line("=".repeat(unicode.display_width(title)))

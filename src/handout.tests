@@ -1,6 +1,8 @@
+import ./vocabulary
+
 fn handout(text: Str, work_limit: Int = 100_000) -> Text {
   latin = vocabulary.standard()
-  write(worksheet.parse(text, latin), latin, work_limit).trim_suffix("\n")
+  write(worksheet.parse(text, latin), wording.of_all(latin), work_limit).trim_suffix("\n")
 }
 
 test "each reading and each step is shown" {
@@ -89,7 +91,8 @@ test "a search that was cut short says so" {
 
 fn followed(text: Str, work_limit: Int = 100_000) -> Text {
   latin = vocabulary.standard()
-  write(worksheet.parse(text, latin), latin, work_limit, should_follow: true).trim_suffix("\n")
+  write(worksheet.parse(text, latin), wording.of_all(latin), work_limit, should_follow: true)
+    .trim_suffix("\n")
 }
 
 test "a figure follows by the fewest roundings of the remaining steps" {

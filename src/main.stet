@@ -5,6 +5,7 @@ import system
 import ./handout
 import ./problems { Problems }
 import ./vocabulary { Vocabulary }
+import ./wording
 import ./worksheet { Entry }
 
 // Works through calculations in Roman numerals and named twelfths.
@@ -72,7 +73,7 @@ fn run(options: Options) -> Text {
   }
 
   should_follow = options.command is :handout(_, chosen) and chosen.follow
-  handout.write(sheet, words, options.effort, should_follow)
+  handout.write(sheet, wording.of_all(words), options.effort, should_follow)
 }
 
 fn report(exit_code: u8, message: Str) -> u8 {

@@ -3,10 +3,12 @@ import big { Integer }
 import ./fraction { Fraction }
 import ./numeral
 import ./vocabulary { Part, Positive, Vocabulary }
+import ./wording { Wording }
 
 pub data Counted { part: Part, count: Positive }
 
-// `remainder` is a fraction of the smallest part. The sign applies to all three amounts together.
+// `remainder` is a fraction of the wording's smallest part. The sign applies to all three amounts
+// together.
 pub data Naming { is_negative: Bool, whole: Integer, parts: List<Counted>, remainder: Fraction }
 
 spec fn size_of(parts: [Counted]) -> Int { parts.sum(counted => counted.count * counted.part.size) }
@@ -16,22 +18,24 @@ spec fn Naming.named_size(self, vocabulary: Vocabulary) -> Int {
   @whole.value() * vocabulary.whole_size + size_of(@parts)
 }
 
-pub fn name(value: Fraction, vocabulary: Vocabulary) -> Naming {
-  // Counted in smallest parts, the value is `scaled / value.bottom()`, apart from its sign.
-  spec scaled = max(value.top(), -value.top()) * vocabulary.whole_size
+pub fn name(value: Fraction, wording: Wording) -> Naming {
+  // Counted in the vocabulary's smallest parts, the value is `scaled / value.bottom()`, apart from
+  // its sign.
+  spec scaled = max(value.top(), -value.top()) * wording.vocabulary.whole_size
 
   // The named parts plus the remainder equal the value.
   claim result.is_negative == (value.top() < 0)
   claim result.remainder.is_ratio(
-    scaled - result.named_size(vocabulary) * value.bottom(),
-    value.bottom(),
+    scaled - result.named_size(wording.vocabulary) * value.bottom(),
+    value.bottom() * wording.smallest().size,
   )
-  claim every counted in result.parts { vocabulary.parts.has(counted.part) }
+  claim every counted in result.parts { wording.vocabulary.parts.has(counted.part) }
 
-  // Nothing that could be named is left in the remainder.
+  // The remainder is less than one part, and a value with an exact name has none.
   claim 0 <= result.remainder.top() < result.remainder.bottom()
   claim (result.remainder.top() == 0) == (scaled % value.bottom() == 0)
 
+  vocabulary = wording.vocabulary
   smallest = divide(value.numerator.abs().mul_int(vocabulary.whole_size), value.denominator)
   proof big.division_is_unique(
     scaled,
@@ -40,12 +44,23 @@ pub fn name(value: Fraction, vocabulary: Vocabulary) -> Naming {
     smallest.remainder.value(),
   )
   wholes = divide(smallest.quotient, Integer.from_int(vocabulary.whole_size))
-  rest = wholes.remainder.to_int() else panic("it's less than the size of a whole")
+  var rest = wholes.remainder.to_int() else panic("it's less than the size of a whole")
+  var parts = take_parts(edit rest, wording.parts)
+
+  // A remainder would tell the reader that the value has no exact name. So if it has one, the
+  // vocabulary's smaller parts finish what the wording's couldn't.
+  if rest > 0 and smallest.remainder.is_zero() {
+    parts.append(take_parts(edit rest, vocabulary.parts))
+  }
+
   Naming {
     is_negative: value.is_negative(),
     whole: wholes.quotient,
-    parts: split(rest, vocabulary),
-    remainder: Fraction.reduced(smallest.remainder, value.denominator),
+    parts,
+    remainder: Fraction.reduced(
+      value.denominator.mul_int(rest).add(smallest.remainder),
+      value.denominator.mul_int(wording.smallest().size),
+    ),
   }
 }
 
@@ -54,14 +69,15 @@ fn divide(number: Integer, divisor: Integer) -> big.Division {
 }
 
 // Takes as many of the largest part as fit, then of the next, and so on.
-fn split(size: Int, vocabulary: Vocabulary) -> List<Counted> {
-  require size >= 0
-  claim size_of(result) == size
-  claim every counted in result { vocabulary.parts.has(counted.part) }
+fn take_parts(edit rest: Int, available: [Part]) -> List<Counted> {
+  require rest >= 0
+  claim rest >= 0 and size_of(result) + rest == old rest
+  claim every part in available { rest < part.size }
+  claim every counted in result { available.has(counted.part) }
 
-  var parts = List<Counted>(), rest = size
-  for part in vocabulary.parts {
-    invariant rest >= 0 and size_of(parts) + rest == size
+  var parts = List<Counted>()
+  for part in available {
+    invariant rest >= 0 and size_of(parts) + rest == old rest
 
     if rest >= part.size { parts.push(Counted { part, count: rest / part.size }) }
     rest %= part.size
@@ -88,11 +104,11 @@ fn Naming.words(self) -> Text {
 }
 
 // Writes a value as in "III deunx scripula III, remainder 3/7 scripulum".
-pub fn write(value: Fraction, vocabulary: Vocabulary) -> Text {
-  naming = name(value, vocabulary)
+pub fn write(value: Fraction, wording: Wording) -> Text {
+  naming = name(value, wording)
   var text = naming.words()
   if not naming.remainder.is_zero() {
-    text.add(", remainder {naming.remainder} {vocabulary.smallest().singular}")
+    text.add(", remainder {naming.remainder} {wording.smallest().singular}")
   }
 
   if naming.is_negative { "minus ({text})" } else { text }
@@ -100,10 +116,10 @@ pub fn write(value: Fraction, vocabulary: Vocabulary) -> Text {
 
 // Writes the size of a difference, without its sign, as in "3/7 scripulum" or "uncia + 1/2
 // scripulum".
-pub fn write_amount(value: Fraction, vocabulary: Vocabulary) -> Text {
-  naming = name(value, vocabulary)
+pub fn write_amount(value: Fraction, wording: Wording) -> Text {
+  naming = name(value, wording)
   if naming.remainder.is_zero() { return naming.words() }
-  remainder = "{naming.remainder} {vocabulary.smallest().singular}"
+  remainder = "{naming.remainder} {wording.smallest().singular}"
   if naming.whole.is_zero() and naming.parts.is_empty() {
     remainder
   } else {

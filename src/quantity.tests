@@ -1,5 +1,6 @@
 import ./naming
 import ./numeral
+import ./wording
 
 fn value_in(latin: Vocabulary, text: Str) -> Fraction {
   parse(tokens.identify(tokens.split(text), latin, Map()), latin).value
@@ -51,7 +52,7 @@ test "whatever is written in named parts reads back as the same value" {
   for whole in [0, 1, 3999, 4000, 28_800, 3_999_999, 4_000_000] {
     for scripula in 0..288 {
       exact = Fraction.of(whole * 288 + scripula, 288)
-      expect value_in(latin, naming.write(exact, latin)) == exact
+      expect value_in(latin, naming.write(exact, wording.of_all(latin))) == exact
     }
   }
 }
@@ -88,11 +89,11 @@ test "other quantities with milia and a plural are read" {
 data Phrase { text: Text, size: Int }
 
 // Each phrase as it is, and then followed by each of several numbers of this size.
-fn with_numbers(phrases: [Phrase], size: Int, wording: fn(Text) -> Text) -> List<Phrase> {
+fn with_numbers(phrases: [Phrase], size: Int, reword: fn(Text) -> Text) -> List<Phrase> {
   var longer = copy phrases
   for phrase in phrases {
     for n in [3, 999, 1000, 4000, 4003, 4999] {
-      words = wording(numeral.write(Integer.from_int(n)))
+      words = reword(numeral.write(Integer.from_int(n)))
       longer.push(Phrase { text: "{phrase.text} {words}".trim(), size: phrase.size + n * size })
     }
   }

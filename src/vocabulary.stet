@@ -21,8 +21,6 @@ pub type Vocabulary {
   meanings: Map<Text, Meaning>,
 } where parts.size > 0 and parts[parts.size - 1].size == 1
 
-pub fn Vocabulary.smallest(self) -> read Part { @parts[@parts.size - 1] }
-
 pub fn Vocabulary.meaning(self, word: Str) -> Meaning? { @meanings.get(key(word)) }
 
 pub fn Vocabulary.singular(self, meaning: Meaning) -> Text {

@@ -1,4 +1,5 @@
 import ./naming
+import ./wording { Wording }
 
 fn sheet(text: Str) -> Worksheet { parse(text, vocabulary.standard()) }
 
@@ -175,35 +176,47 @@ fn vocabularies() -> List<Vocabulary> {
   ]
 }
 
+// All of the parts, or only the largest, or only the smallest.
+fn wordings(words: Vocabulary) -> List<Wording> {
+  [
+    wording.of_all(words),
+    wording.of_sizes([words.parts[0].size], words),
+    wording.of_sizes([1], words),
+  ]
+}
+
 test "a remainder that's typed back is never read as another value" (top: Count, bottom: Count) {
   value = Fraction.of(top, bottom)
   for words in vocabularies() {
-    printed = naming.write(value, words)
-    var copies: List<(Text, Fraction)> = [
-      (printed, value),
-      (naming.write_amount(value, words), value),
-    ]
-    if printed.cut_text("remainder ").1 is some(remainder) {
-      copies.push(
-        (remainder, naming.name(value, words).remainder.mul(Fraction.of(1, words.whole_size)))
-      )
-    }
+    for chosen in wordings(words) {
+      printed = naming.write(value, chosen)
+      var copies: List<(Text, Fraction)> = [
+        (printed, value),
+        (naming.write_amount(value, chosen), value),
+      ]
+      if printed.cut_text("remainder ").1 is some(remainder) {
+        unit = Fraction.of(chosen.smallest().size, words.whole_size)
+        copies.push((remainder, naming.name(value, chosen).remainder.mul(unit)))
+      }
 
-    for (text, meant) in copies {
-      misread =
-        Place.all.filter(place => typed_as(place, text, words) is some(found) and found != meant)
-      expect misread == []
+      for (text, meant) in copies {
+        misread =
+          Place.all.filter(place => typed_as(place, text, words) is some(found) and found != meant)
+        expect misread == []
+      }
     }
   }
 }
 
 test "a result with no remainder can be typed back, and has the same value" (drawn: Count) {
   for words in vocabularies() {
-    for whole in [0, 4000, 4003, Int(drawn)] {
-      for smallest in [3, 4003, 4003 * 5_000_000, Int(drawn)] {
-        value = Fraction.of(whole).add(Fraction.of(smallest, words.whole_size))
-        for place in Place.all {
-          expect typed_as(place, naming.write(value, words), words) == value
+    for chosen in wordings(words) {
+      for whole in [0, 4000, 4003, Int(drawn)] {
+        for smallest in [3, 4003, 4003 * 5_000_000, Int(drawn)] {
+          value = Fraction.of(whole).add(Fraction.of(smallest, words.whole_size))
+          for place in Place.all {
+            expect typed_as(place, naming.write(value, chosen), words) == value
+          }
         }
       }
     }
