@@ -125,7 +125,7 @@ fn Reader.attempt<T: Owned>(
   }
 }
 
-fn describe_unknown(word: Str) -> Text {
+pub fn describe_unknown(word: Str) -> Text {
   hint = if numeral.looks_like_numeral(word) {
     " (it isn't a well-formed numeral)"
   } else if numeral.parse(word.upper_ascii()) is not none {
