@@ -187,18 +187,23 @@ def handout(text, options):
     return run.stdout
 
 
-for _ in range(1000):
-    passage = Passage(Vocabulary())
-    is_hurried = rng.random() < 0.25
-    effort = rng.randint(1, 40) if is_hurried else 100_000
-    options = [*passage.words.options, "--effort", str(effort)]
-    text = passage.words.mend("\n".join(passage.lines))
-    followed = handout(text, [*options, "--follow"])
-    try:
-        check(passage, handout(text, options), followed, is_hurried)
-    except Exception:
-        print(options, passage.words.singulars, text, followed, sep="\n")
-        raise
+def main():
+    for _ in range(1000):
+        passage = Passage(Vocabulary())
+        is_hurried = rng.random() < 0.25
+        effort = rng.randint(1, 40) if is_hurried else 100_000
+        options = [*passage.words.options, "--effort", str(effort)]
+        text = passage.words.mend("\n".join(passage.lines))
+        followed = handout(text, [*options, "--follow"])
+        try:
+            check(passage, handout(text, options), followed, is_hurried)
+        except Exception:
+            print(options, passage.words.singulars, text, followed, sep="\n")
+            raise
 
-# A change to the generator mustn't leave any of the ten kinds of case untried.
-assert len(seen) == 10 and min(seen.values()) >= 10, seen
+    # A change to the generator mustn't leave any of the ten kinds of case untried.
+    assert len(seen) == 10 and min(seen.values()) >= 10, seen
+
+
+if __name__ == "__main__":
+    main()

@@ -12,6 +12,12 @@ awk 'BEGIN { for (i = 1; i <= 20000; i++) printf "%d / VII\nauthor: %d\n", 7 * i
 "$PROGRAM" handout sheet > out
 expect_count 20000 'Explained by 1 rounding'
 
+# The same, with a long list of parts to write in.
+parts=$(awk 'BEGIN { for (i = 0; i < 10000; i++) printf "unciae,"; printf "uncia" }')
+"$PROGRAM" handout sheet --write-in "$parts" > out
+expect_count 20000 'Explained by 1 rounding'
+expect_count 20000 ' uncia, remainder 5/7 uncia'
+
 # Deeply nested brackets.
 awk 'BEGIN {
   for (i = 0; i < 100000; i++) printf "("
