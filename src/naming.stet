@@ -35,6 +35,12 @@ pub fn name(value: Fraction, wording: Wording) -> Naming {
   claim 0 <= result.remainder.top() < result.remainder.bottom()
   claim (result.remainder.top() == 0) == (scaled % value.bottom() == 0)
 
+  // Any part that wasn't chosen is smaller than the chosen ones, and completes an exact name.
+  claim every counted in result.parts {
+    wording.parts.has(counted.part)
+      or (counted.part.size < wording.smallest().size and result.remainder.top() == 0)
+  }
+
   vocabulary = wording.vocabulary
   smallest = divide(value.numerator.abs().mul_int(vocabulary.whole_size), value.denominator)
   proof big.division_is_unique(
@@ -57,11 +63,18 @@ pub fn name(value: Fraction, wording: Wording) -> Naming {
     is_negative: value.is_negative(),
     whole: wholes.quotient,
     parts,
-    remainder: Fraction.reduced(
-      value.denominator.mul_int(rest).add(smallest.remainder),
-      value.denominator.mul_int(wording.smallest().size),
-    ),
+    remainder: share_of(wording.smallest(), rest, smallest.remainder, value.denominator),
   }
+}
+
+// What fraction of a part is made by `count + top / bottom` of the vocabulary's smallest parts.
+fn share_of(part: Part, count: Int, top: Integer, bottom: Integer) -> Fraction {
+  proved require 0 <= count < part.size and 0 <= top.value() < bottom.value()
+  claim result.is_ratio(count * bottom.value() + top.value(), bottom.value() * part.size)
+  claim 0 <= result.top() < result.bottom()
+  claim (result.top() == 0) == (count == 0 and top.value() == 0)
+
+  Fraction.reduced(bottom.mul_int(count).add(top), bottom.mul_int(part.size))
 }
 
 fn divide(number: Integer, divisor: Integer) -> big.Division {
@@ -73,7 +86,9 @@ fn take_parts(edit rest: Int, available: [Part]) -> List<Counted> {
   require rest >= 0
   claim rest >= 0 and size_of(result) + rest == old rest
   claim every part in available { rest < part.size }
-  claim every counted in result { available.has(counted.part) }
+  claim every counted in result {
+    available.has(counted.part) and counted.part.size <= old rest
+  }
 
   var parts = List<Counted>()
   for part in available {

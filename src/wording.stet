@@ -26,9 +26,15 @@ pub fn of_sizes(sizes: [Int], vocabulary: Vocabulary) -> Wording {
 // Every mistake in a list of parts.
 pub data FaultyList { messages: List<Text> }
 
+fn tokens_in(entry: Str, vocabulary: Vocabulary) -> List<Token> {
+  tokens.identify(tokens.split(entry), vocabulary, Map())
+}
+
 // The size of the part that one entry of a list names.
 fn size_named(entry: Str, vocabulary: Vocabulary) -> Int {
-  match tokens.identify(tokens.split(entry), vocabulary, Map()) {
+  claim succeeds == (tokens_in(entry, vocabulary) returns [Token { kind: :part(_), .. }])
+
+  match tokens_in(entry, vocabulary) {
     [Token { kind: :part(meaning), .. }] => meaning.size
     [] => fail Mistake { message: "--write-in has an empty entry" }
     else => fail Mistake {
@@ -39,8 +45,30 @@ fn size_named(entry: Str, vocabulary: Vocabulary) -> Int {
 
 // Reads fraction words with commas between them.
 pub fn parse(list: Str, vocabulary: Vocabulary) -> Wording {
+  spec entries = list.split(',').list()
+
+  // A list is accepted just if each entry is one fraction word, so none is passed over.
+  claim succeeds == every entry in entries { size_named(entry, vocabulary) succeeds }
+
+  // The parts that are chosen are just those that it names.
+  claim if succeeds {
+    every part in vocabulary.parts {
+      result.parts.has(part) == any entry in entries {
+        size_named(entry, vocabulary) returns size and size == part.size
+      }
+    }
+  }
+
   var sizes = List<Int>(), messages = List<Text>()
-  for entry in list.split(',').list() {
+  for done, entry in list.split(',').list() {
+    invariant messages.is_empty()
+      == every earlier in entries[..done] { size_named(earlier, vocabulary) succeeds }
+    invariant if messages.is_empty() {
+      sizes.size == done and every at in 0..done {
+        size_named(entries[at], vocabulary) returns size and size == sizes[at]
+      }
+    }
+
     sizes.push(size_named(entry, vocabulary)) catch e {
       match e {
         UnknownWords(unknown) => messages.append(unknown.words.map(word => describe_unknown(word)))
