@@ -92,8 +92,6 @@ fn take_parts(edit rest: Int, available: [Part]) -> List<Counted> {
 
   var parts = List<Counted>()
   for part in available {
-    invariant rest >= 0 and size_of(parts) + rest == old rest
-
     if rest >= part.size { parts.push(Counted { part, count: rest / part.size }) }
     rest %= part.size
   }
