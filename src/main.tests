@@ -1035,3 +1035,19 @@ test "a part that isn't listed is still read, and still has its exact name" with
     }
   })
 }
+
+test "the number one between a plural and a singular is refused" with scenarios {
+  command = each("calc", "calc 'CXXI / CCLXXXVIII' --author", "calc I --round-to")
+  with_tool(() => {
+    expect run_command("{command} 'V unciae I scripulum'") == refusal(
+      `"I" can't stand between "unciae" and "scripulum", since a singular takes no count`
+    )
+  })
+}
+
+test "a unit that begins with the number one and a singular is refused" with scenarios {
+  with_tool(() => {
+    expect run_command("calc 'X / VII' --author 'I quincunx' --round-to 'I semuncia'")
+      == refusal(`a unit can't begin with "I semuncia", since a singular takes no count`)
+  })
+}
