@@ -125,3 +125,44 @@ test "a quantity is read as it was meant, or refused if the same words could mea
     expect "{text}: {found}" == "{text}: {if is_refused { "refused" } else { meant[0] }}"
   }
 }
+
+// Each phrase as it is, and then followed by each of the endings.
+fn with_endings(phrases: [Phrase], endings: [Phrase]) -> List<Phrase> {
+  var longer = copy phrases
+  for phrase in phrases {
+    for Phrase { text, size } in endings {
+      longer.push(Phrase { text: "{phrase.text} {text}".trim(), size: phrase.size + size })
+    }
+  }
+
+  longer
+}
+
+test "a count of one is read as it was meant, or refused if a singular comes next" {
+  one = each("I", "1")
+  is_count_first = each(false, true)
+  parts = [("uncia", "unciae", 24), ("sextula", "sextulae", 4), ("scripulum", "scripula", 1)]
+
+  var phrases: List<Phrase> = [Phrase { text: "", size: 0 }, Phrase { text: "X", size: 2880 }]
+  for (singular, plural, size) in parts {
+    phrases = with_endings(phrases, [
+      Phrase { text: singular, size },
+      Phrase { text: "{one} {singular}", size },
+      Phrase { text: if is_count_first { "{one} {plural}" } else { "{plural} {one}" }, size },
+      Phrase { text: if is_count_first { "V {plural}" } else { "{plural} V" }, size: 5 * size },
+    ])
+  }
+
+  latin = vocabulary.standard()
+  for Phrase { text, size } in phrases[1..] {
+    found = "{value_in(latin, text)}" catch Mistake(_) { "refused" }
+    if parts.any(((singular, _, _)) => "{text} ".contains(" {one} {singular} ")) {
+      expect "{text}: {found}" == "{text}: refused"
+    } else {
+      // At the very start, a one before a singular is the whole number, as it is in a result.
+      has_whole = parts.any(((singular, _, _)) => "{text} ".starts_with("{one} {singular} "))
+      meant = Fraction.of(if has_whole { 288 + size } else { size }, 288)
+      expect "{text}: {found}" == "{text}: {meant}"
+    }
+  }
+}

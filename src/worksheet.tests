@@ -222,3 +222,20 @@ test "a result with no remainder can be typed back, and has the same value" (dra
     }
   }
 }
+
+test "a unit that's meant as one part has that part's size, or is refused" {
+  one = each("I", "1", "01")
+  for words in vocabularies() {
+    for part in words.parts {
+      meant = Fraction.of(part.size, words.whole_size)
+      for text in [part.singular, "{one} {part.plural}", "{part.plural} {one}"] {
+        expect typed_as(:unit, text, words) == meant
+      }
+
+      for text in ["{one} {part.singular}", "{part.singular} {one}"] {
+        expect typed_as(:unit, text, words) is none
+        expect typed_as(:unit, "X, {text}", words) is none
+      }
+    }
+  }
+}
