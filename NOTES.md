@@ -19,7 +19,7 @@ The same goes for an amount in brackets. If the remainder is wanted, rule 3 has 
    into one that's not explained.
 8. A remainder typed back as it's printed is never read as another value.
 9. Any result that isn't negative, and is written in named parts with no remainder, can be typed back
-   and has the same value.
+   and has the same value. Only as a unit is one like "I uncia" refused.
 10. A figure follows only when the displayed working leads from the carried figures to it, and "Does
     not follow" only when no sequence of roundings does.
 11. A habit is said to fit just those counted figures that it reproduces.

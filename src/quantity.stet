@@ -80,6 +80,13 @@ fn plural_at(words: [Token], at: Int) -> Bool {
   words.get(at)?.kind is some(:part(Meaning { is_plural: true, .. }))
 }
 
+// Whether the number one is at `at`, and then a singular, which it would seem to count.
+fn one_and_singular_at(words: [Token], at: Int) -> Bool {
+  words.get(at)?.kind is some(:number(n))
+    and n.to_int() == 1
+    and words.get(at + 1)?.kind is some(:part(Meaning { is_plural: false, .. }))
+}
+
 // Latin puts a count on either side of its noun. If one quantity keeps to one side, then its last
 // plural shows which.
 fn counts_come_first(words: [Token]) -> Bool {
@@ -142,6 +149,18 @@ fn two_readings(thousands: Str, rest: Str, plural: Str) -> Mistake {
   }
 }
 
+// By the grammar, "V unciae I scripulum" would be V, and "unciae I", and a scripulum.
+fn refuse_counted_singulars(words: [Token]) {
+  for at, word in words {
+    if plural_at(words, at - 1) and one_and_singular_at(words, at) {
+      fail Mistake {
+        message: "\"{word.text}\" can't stand between \"{words[at - 1].text}\" and "
+          + "\"{words[at + 1].text}\", since a singular takes no count",
+      }
+    }
+  }
+}
+
 pub fn parse(words: [Token], vocabulary: Vocabulary) -> Quantity {
   claim if succeeds { reads_as(words, result.value, vocabulary) }
   claim if succeeds { result.text == words.map(word => word.text).join(" ") }
@@ -162,6 +181,8 @@ pub fn parse(words: [Token], vocabulary: Vocabulary) -> Quantity {
     }
   }
 
+  refuse_counted_singulars(words)
+
   spec var size = value.top() * vocabulary.whole_size
   while at < words.size {
     // `size` is the value so far in smallest parts, and the words so far come to that.
@@ -177,4 +198,16 @@ pub fn parse(words: [Token], vocabulary: Vocabulary) -> Quantity {
   }
 
   Quantity { text: words.map(word => word.text).join(" "), value }
+}
+
+// As a unit, "I uncia" is likelier to mean one uncia than 1 1/12.
+pub fn parse_unit(words: [Token], vocabulary: Vocabulary) -> Quantity {
+  if one_and_singular_at(words, 0) {
+    fail Mistake {
+      message: "a unit can't begin with \"{words[0].text} {words[1].text}\", "
+        + "since a singular takes no count",
+    }
+  }
+
+  parse(words, vocabulary)
 }

@@ -159,6 +159,16 @@ fn Reader.read_quantity(edit self, text: Str) -> Quantity? {
   @attempt(text, (reader, words) => quantity.parse(words, reader.vocabulary))
 }
 
+fn Reader.read_unit(edit self, text: Str) -> Quantity? {
+  claim if result is some(found) {
+    @reads_as(text, found.value) and @problems == old @problems
+  } else {
+    @has_more_problems(old self)
+  }
+
+  @attempt(text, (reader, words) => quantity.parse_unit(words, reader.vocabulary))
+}
+
 fn Reader.add_formula(edit self, name: Text?, text: Str) {
   // Unless a mistake is reported, the new steps and the latest answer are those of the whole text.
   claim @has_more_problems(old self)
@@ -239,7 +249,7 @@ fn Reader.set_units(edit self, list: Str) {
     invariant (old @problems).is_prefix_of(@problems)
     invariant @has_more_problems(old self) or (was_all_read() and @are_units(texts[..done], units))
 
-    size = @read_quantity(text) else continue
+    size = @read_unit(text) else continue
     if Unit.of(size.text, size.value) is some(unit) {
       units.push(unit)
     } else {

@@ -211,11 +211,16 @@ test "a remainder that's typed back is never read as another value" (top: Count,
 test "a result with no remainder can be typed back, and has the same value" (drawn: Count) {
   for words in vocabularies() {
     for chosen in wordings(words) {
-      for whole in [0, 4000, 4003, Int(drawn)] {
+      for whole in [0, 1, 4000, 4003, Int(drawn)] {
         for smallest in [3, 4003, 4003 * 5_000_000, Int(drawn)] {
           value = Fraction.of(whole).add(Fraction.of(smallest, words.whole_size))
-          for place in Place.all {
-            expect typed_as(place, naming.write(value, chosen), words) == value
+          printed = naming.write(value, chosen)
+          expect typed_as(:formula, printed, words) == value
+          expect typed_as(:figure, printed, words) == value
+          if words.parts.any(part => "{printed} ".starts_with("I {part.singular} ")) {
+            expect typed_as(:unit, printed, words) is none
+          } else {
+            expect typed_as(:unit, printed, words) == value
           }
         }
       }

@@ -96,13 +96,20 @@ class Vocabulary:
         rest, is_count_first = value % 1, rng.random() < 0.5
         words = [spell(value // 1)] if value >= 1 or rest == 0 else []
         word, size = rng.choice(list(self.singulars.items()))
-        if size <= rest:
+        if size <= rest and rng.random() < 0.9:
             words, rest = words + [word], rest - size
         for word, size in sorted(self.plurals.items(), key=lambda plural: -plural[1]):
             count, rest = divmod(rest, size)
             if count:
                 words += [spell(count), word] if is_count_first else [word, spell(count)]
         return " ".join(words)
+
+    def write_unit(self, size):
+        """Words a unit, which can't begin with the number one and a singular."""
+        while True:
+            text = self.write(size)
+            if not re.match(rf"[1I] ({'|'.join(self.singulars)})\b", text):
+                return text
 
     def mend(self, text):
         """Puts ÷ in each division that would be refused for looking like a remainder."""
@@ -150,7 +157,8 @@ class Worksheet:
             self.units.append(("whole number", Fraction(1)))
             return "# the usual units"
         choices = [smallest, 5 * smallest, 1 + smallest, Fraction(1), Fraction(10)]
-        units = [(self.words.write(size), size) for size in rng.sample(choices, rng.randint(1, 3))]
+        sizes = rng.sample(choices, rng.randint(1, 3))
+        units = [(self.words.write_unit(size), size) for size in sizes]
         self.units = [("whole number" if size == 1 else text, size) for text, size in units]
         seen["round to"] += 1
         return "round to: " + ", ".join(text for text, _ in units)
