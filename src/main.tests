@@ -1051,3 +1051,23 @@ test "a unit that begins with the number one and a singular is refused" with sce
       == refusal(`a unit can't begin with "I semuncia", since a singular takes no count`)
   })
 }
+
+test "parts that don't go from largest to smallest are refused" with scenarios {
+  command = each("calc", "calc I --author", "calc I --round-to")
+  rule = "since parts go from largest to smallest, once each"
+  with_tool(() => {
+    expect run_command("{command} 'scripula III S'")
+      == refusal("\"S\" can't come after \"scripula\", {rule}")
+    expect run_command("{command} 'III deunx scripula III semis'")
+      == refusal("\"semis\" can't come after \"scripula\", {rule}")
+  })
+}
+
+test "a name of two words isn't counted twice" with scenarios {
+  with_tool(() => {
+    write_file("ninths.words", "1/9 | nona pars | nonae partes\n")
+    expect run_command("calc 'XVIII * nona pars' --vocabulary ninths.words") == refusal(
+      `"pars" can't come after "nona", since parts go from largest to smallest, once each`
+    )
+  })
+}
