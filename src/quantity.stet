@@ -54,6 +54,17 @@ pub spec fn reads_as(words: [Token], value: Fraction, vocabulary: Vocabulary) ->
     and come_to(words, size, vocabulary.whole_size)
 }
 
+// Whether each part that the words name is smaller than all of those before it, whatever its count.
+spec fn parts_descend(words: [Token]) -> Bool {
+  every later in 0..words.size {
+    every at in 0..later {
+      if words[at].kind is :part(first) and words[later].kind is :part(second) {
+        second.size < first.size
+      }
+    }
+  }
+}
+
 pub fn can_contain(token: Token) -> Bool { token.kind is :number(_) | :thousands | :part(_) }
 
 // Reads the number at `at`, if there is one, as in "XII" or "XXVIII milia DCCC".
@@ -163,6 +174,7 @@ fn refuse_counted_singulars(words: [Token]) {
 
 pub fn parse(words: [Token], vocabulary: Vocabulary) -> Quantity {
   claim if succeeds { reads_as(words, result.value, vocabulary) }
+  claim if succeeds { parts_descend(words) }
   claim if succeeds { result.text == words.map(word => word.text).join(" ") }
 
   if words.is_empty() { fail Mistake { message: "expected a quantity" } }

@@ -166,3 +166,24 @@ test "a count of one is read as it was meant, or refused if a singular comes nex
     }
   }
 }
+
+test "two parts are added if the second is the smaller, whatever their counts, or else refused" {
+  latin = vocabulary.standard()
+  (first_count, second_count) = (each(1, 2, 300), each(1, 2, 300))
+  is_count_first = each(false, true)
+  for first in latin.parts {
+    for second in latin.parts {
+      text = [(first, first_count), (second, second_count)]
+        .map(((part, count)) => match (count, is_count_first) {
+          (1, _) => "{part.singular}"
+          (_, true) => "{count} {part.plural}"
+          (_, false) => "{part.plural} {count}"
+        })
+        .join(" ")
+      found = "{value_in(latin, text)}" catch Mistake(_) { "refused" }
+      sum = Fraction.of(first_count * first.size + second_count * second.size, 288)
+      expect "{text}: {found}"
+        == if second.size < first.size { "{text}: {sum}" } else { "{text}: refused" }
+    }
+  }
+}
