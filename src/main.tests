@@ -1071,3 +1071,53 @@ test "a name of two words isn't counted twice" with scenarios {
     )
   })
 }
+
+test "what only resembles a counted singular or parts out of order is read" with scenarios {
+  sheet = """
+    V unciae scripulum
+    V unciae II scripulum
+    V unciae II scripula
+    I uncia
+    semis trientis
+    uncia scripula XXX
+    X ÷ (3/7 * scripulum)
+    """
+  expected = """
+    V unciae scripulum
+      Given     V unciae scripulum = 121/288
+      Exactly   quincunx scripulum
+
+    V unciae II scripulum
+      Given     V unciae II scripulum = 5 49/288
+      Exactly   V sextans scripulum
+
+    V unciae II scripula
+      Given     V unciae II scripula = 61/144
+      Exactly   quincunx scripula II
+
+    I uncia
+      Given     I uncia = 1 1/12
+      Exactly   I uncia
+
+    semis trientis
+      Given     semis trientis = 5/6
+      Exactly   dextans
+
+    uncia scripula XXX
+      Given     uncia scripula XXX = 3/16
+      Exactly   sextans sicilicus
+
+    X ÷ (3/7 * scripulum)
+      Given     X = 10
+      Given     scripulum = 1/288
+      Step 1    3 ÷ 7 = 3/7
+                quincunx scripula III, remainder 3/7 scripulum
+      Step 2    3/7 × 1/288 = 1/672
+                nihil, remainder 3/7 scripulum
+      Step 3    10 ÷ 1/672 = 6720
+      Exactly   VI milia DCCXX
+    """
+  with_tool(() => {
+    expect run_command("handout -", input: sheet) == CommandResult { stdout: "{expected}\n" }
+  })
+}

@@ -172,6 +172,28 @@ fn refuse_counted_singulars(words: [Token]) {
   }
 }
 
+// Adding up "scripula III S" would miss its meaning, which may be three and a half scripula.
+fn refuse_disorder(words: [Token]) {
+  claim succeeds == parts_descend(words)
+
+  var previous: (Str, Int)? = none
+  for at, word in words {
+    invariant if previous is some((_, size)) {
+      any earlier in 0..at { words[earlier].kind is :part(named) and named.size == size }
+    }
+
+    :part(part) = word.kind else continue
+    if previous is some((text, size)) and part.size >= size {
+      fail Mistake {
+        message: "\"{word.text}\" can't come after \"{text}\", "
+          + "since parts go from largest to smallest, once each",
+      }
+    }
+
+    previous = (word.text, part.size)
+  }
+}
+
 pub fn parse(words: [Token], vocabulary: Vocabulary) -> Quantity {
   claim if succeeds { reads_as(words, result.value, vocabulary) }
   claim if succeeds { parts_descend(words) }
@@ -209,6 +231,7 @@ pub fn parse(words: [Token], vocabulary: Vocabulary) -> Quantity {
     spec size += part_size
   }
 
+  refuse_disorder(words)
   Quantity { text: words.map(word => word.text).join(" "), value }
 }
 

@@ -244,3 +244,13 @@ test "a unit that's meant as one part has that part's size, or is refused" {
     }
   }
 }
+
+test "a result can be typed back, whichever parts it's written in" (picks: List<u8>, last: u8) {
+  latin = vocabulary.standard()
+  sizes = (picks + [last]).map(pick => Int(latin.parts[Int(pick) % latin.parts.size].size))
+  chosen = wording.of_sizes(sizes, latin)
+  for scripula in 0..2 * 288 {
+    value = Fraction.of(scripula, 288)
+    expect typed_as(:figure, naming.write(value, chosen), latin) == value
+  }
+}

@@ -95,12 +95,18 @@ class Vocabulary:
         """Words a value in one of the many ways that a member might."""
         rest, is_count_first = value % 1, rng.random() < 0.5
         words = [spell(value // 1)] if value >= 1 or rest == 0 else []
-        word, size = rng.choice(list(self.singulars.items()))
-        if size <= rest and rng.random() < 0.9:
-            words, rest = words + [word], rest - size
-        for word, size in sorted(self.plurals.items(), key=lambda plural: -plural[1]):
-            count, rest = divmod(rest, size)
-            if count:
+        singular_for = {size: word for word, size in self.singulars.items()}
+        plural_for = {size: word for word, size in self.plurals.items()}
+
+        # Down to this size, one of a part is a singular. Below it, a plural may be counted once.
+        least_singular = rng.choice([*singular_for, 1])
+        for size in sorted({least_singular, *plural_for}, reverse=True):
+            count = rest // size if size in plural_for else min(rest // size, 1)
+            rest -= count * size
+            if count == 1 and size >= least_singular:
+                words.append(singular_for[size])
+            elif count:
+                word = plural_for[size]
                 words += [spell(count), word] if is_count_first else [word, spell(count)]
         return " ".join(words)
 
