@@ -1121,3 +1121,17 @@ test "what only resembles a counted singular or parts out of order is read" with
     expect run_command("handout -", input: sheet) == CommandResult { stdout: "{expected}\n" }
   })
 }
+
+test "a remainder is offered in brackets, so that it can be divided by" with scenarios {
+  with_tool(() => {
+    expect run_command("calc 'X ÷ 3/7 scripulum'")
+      == refusal(`"3/7 scripulum" has two readings: write (3/7 * scripulum), or 3 / (7 scripulum)`)
+  })
+}
+
+test "a reading that would be refused too isn't offered" with scenarios {
+  with_tool(() => {
+    expect run_command("calc '100 / 5 unciae 3 scripula'")
+      == refusal(`"100/5 unciae 3 scripula" has two readings: write 100 / (5 unciae 3 scripula)`)
+  })
+}
