@@ -1,7 +1,8 @@
 import ./fraction { Fraction }
 
+const latin = vocabulary.standard()
+
 fn parsed(text: Str) -> Formula {
-  latin = vocabulary.standard()
   var names = Map<Text, Operand>()
   names["side"] = :given(Fraction.of(12))
   parse(tokens.identify(tokens.split(text), latin, names), latin, names, 0)
@@ -93,4 +94,55 @@ test "an accepted formula uses every word and every sign" (pieces: List<Piece>) 
     == in_quantities.map(piece => piece.text).join(" ")
   expect formula.steps.size == pieces.count(piece => piece is :plus | :times)
   expect calculation.leading_to(formula.answer, formula.steps).steps == formula.steps
+}
+
+// The text with each form that its refusal offers, in place of the words that the refusal quotes.
+fn as_advised(text: Str) -> List<Text> {
+  (reason, some(advice)) = complaint(text).cut_text(": ") else return []
+  quoted = reason.split('"').list()[1]
+  advice.trim_prefix("write ").split_text(", or ").map(form => text.replace(quoted, form))
+}
+
+fn answer_to(text: Str) -> Text {
+  formula = parsed(text) catch Mistake(_) { return "refused" }
+  rows = calculation.work_out_exactly(formula.steps) catch _ { return "refused" }
+  "{formula.answer.value(rows)}"
+}
+
+// Every run of up to `size` words that a quantity may have, each word after a space.
+fn endings(size: Int) -> List<Text> {
+  var all: List<Text> = [""]
+  if size == 0 { return all }
+  for rest in endings(size - 1) {
+    for word in ["I", "3", "milia", "semis", "sextulae", "scripula", "scripulum"] {
+      all.push(" {word}{rest}")
+    }
+  }
+
+  all
+}
+
+test "whatever a refusal offers can be read where it's offered" {
+  set_time_limit(120s)
+  before = each("", "II ", "II deunx ", "unciae ", "IV milia ")
+  number = each("3/7", "3/1", "3/0", "IV milia III", "IV milia I")
+  part = each("uncia", "unciae")
+  for ending in endings(3) {
+    advised = as_advised("X ÷ {before}{number} {part}{ending} + I")
+    expect advised.filter(text => answer_to(text) == "refused") == []
+  }
+}
+
+test "the form that's offered for a remainder has its value, whatever signs are around it" {
+  (before, after) = (each(Operator.all).sign, each(Operator.all).sign)
+  for (typed, meant) in [
+    ("3/7 scripulum", "1/672"),
+    ("2/3 unciae", "1/18"),
+    ("1/2 unciae III", "1/8"),
+    ("1 3/7 scripulum", "673/672"),
+    ("III deunx scripula III 3/7 scripulum", "55/14"),
+  ] {
+    expect answer_to(as_advised("X {before} {typed} {after} V")[0])
+      == answer_to("X {before} ({meant}) {after} V")
+  }
 }
