@@ -27,6 +27,7 @@ The same goes for an amount in brackets. If the remainder is wanted, rule 3 has 
     with the same exact results and verdicts.
 13. `--write-in` changes only the wording. Every value, verdict, rounding, slip and habit is the same
     with it as without.
+14. A refusal never recommends a form that can't be read.
 
 ## Other rules
 - Only the results of steps are rounded, never a given quantity. Truncating goes toward zero, and
@@ -52,6 +53,10 @@ The same goes for an amount in brackets. If the remainder is wanted, rule 3 has 
 - A result may be negative, and is then written as "minus (…)". A quantity can't be.
 - Whole numbers from 4,000 are written with "milia", and from 4,000,000 in digits. A number below
   1,000 that follows "milia" belongs to it, except in the quantities that README.md says are refused.
+- A refusal offers no form that divides by zero. If a remainder comes straight after a quantity, as in
+  `I semis 3/7 scripulum`, it offers their sum.
+- Only one mistake in a quantity is reported. The two readings of "milia" come first, then a one between
+  a plural and a singular, and the order of the parts comes last.
 - Irregular numerals, such as IIX and IC, are unknown words. So are numerals with a bar over them.
 - Fraction words are read whatever their case, macrons or breves. Names of results keep their case,
   can be given only once, and can't be fraction words or be spelled with I, V, X, L, C, D and M alone.

@@ -49,16 +49,31 @@ test "a malformed formula is refused" {
 }
 
 test "a fraction in digits is refused before a fraction word, whatever is around it" {
-  before = each("", "I + ", "(", "X / ", "1 ", "1/672 (")
-  expect complaint("{before}3{each("/", " / ", "\t/")}7  scripulum{each("", " * II", ")")}")
-    == `"3/7 scripulum" has two readings: write 3/7 * scripulum, or 3 / (7 scripulum)`
+  rest = "3{each("/", " / ", "\t/")}7  scripulum{each("", " * II", ")")}"
+  expect complaint("{each("", "I + ", "(", "X / ", "1/672 (")}{rest}")
+    == `"3/7 scripulum" has two readings: write (3/7 * scripulum), or 3 / (7 scripulum)`
+  expect complaint("1 {rest}")
+    == `"1 3/7 scripulum" has two readings: write (1 + (3/7 * scripulum))`
 }
 
 test "the two readings that are offered cover the whole quantity" {
   for parts in ["S", "unciae III", "semis Uncia"] {
     expect complaint("1/2 {parts} + I")
-      == "\"1/2 {parts}\" has two readings: write 1/2 * {parts}, or 1 / (2 {parts})"
-    expect complaint(each("1/2 * {parts}", "1 / (2 {parts})")) == "accepted"
+      == "\"1/2 {parts}\" has two readings: write (1/2 * {parts}), or 1 / (2 {parts})"
+    expect complaint(each("(1/2 * {parts})", "1 / (2 {parts})")) == "accepted"
+  }
+}
+
+test "a reading with a mistake isn't offered, even if that leaves none" {
+  expect complaint("unciae 3/7 scripulum")
+    == `"unciae 3/7 scripulum" has two readings: write unciae 3 / (7 scripulum)`
+  expect complaint("3/0 uncia") == `"3/0 uncia" has two readings: write 3 / (0 uncia)`
+  for below in ["7 scripulum semis", "3 unciae I scripulum", "7 uncia II"] {
+    expect complaint("2/{below}") == "\"2/{below}\" has two readings, and {complaint(below)}"
+  }
+
+  for text in ["3/0 unciae", "I II 3/7 uncia"] {
+    expect complaint(text) == "\"{text}\" has two readings, and each has a mistake"
   }
 }
 

@@ -251,9 +251,9 @@ fn refusal(message: Str) -> CommandResult {
 test "a remainder that's copied from a handout is refused" with scenarios {
   with_tool(() => {
     expect run_command("calc '{each("", "III deunx scripula III + ")}3/7 scripulum'")
-      == refusal(`"3/7 scripulum" has two readings: write 3/7 * scripulum, or 3 / (7 scripulum)`)
+      == refusal(`"3/7 scripulum" has two readings: write (3/7 * scripulum), or 3 / (7 scripulum)`)
     expect run_command("calc '2 / 3 unciae'")
-      == refusal(`"2/3 unciae" has two readings: write 2/3 * uncia, or 2 / (3 unciae)`)
+      == refusal(`"2/3 unciae" has two readings: write (2/3 * uncia), or 2 / (3 unciae)`)
   })
 }
 

@@ -151,15 +151,6 @@ fn misplaced(word: Token) -> Mistake {
   Mistake { message: "\"{word.text}\" {reason}" }
 }
 
-// "IV milia III unciae" may be 4,000 and three unciae, or 4,003 unciae.
-fn two_readings(thousands: Str, rest: Str, plural: Str) -> Mistake {
-  Mistake {
-    message: "\"{thousands} milia {rest} {plural}\" has two readings, since \"milia\" may belong "
-      + "to the whole number or the count, so put the count after the plural: "
-      + "{thousands} milia {plural} {rest}, or {plural} {thousands} milia {rest}",
-  }
-}
-
 // By the grammar, "V unciae I scripulum" would be V, and "unciae I", and a scripulum.
 fn refuse_counted_singulars(words: [Token]) {
   for at, word in words {
@@ -194,28 +185,21 @@ fn refuse_disorder(words: [Token]) {
   }
 }
 
-pub fn parse(words: [Token], vocabulary: Vocabulary) -> Quantity {
-  claim if succeeds { reads_as(words, result.value, vocabulary) }
-  claim if succeeds { parts_descend(words) }
-  claim if succeeds { result.text == words.map(word => word.text).join(" ") }
+fn add_up(words: [Token], vocabulary: Vocabulary) -> Fraction {
+  claim if succeeds { reads_as(words, result, vocabulary) and parts_descend(words) }
 
   if words.is_empty() { fail Mistake { message: "expected a quantity" } }
+  refuse_counted_singulars(words)
   is_count_first = counts_come_first(words)
 
   var at = 0, value = Fraction.of(0)
   if take_number(words, edit at) is some(number) {
     if is_count_first and plural_at(words, at) {
-      if words[..at] is [thousands, _milia, rest] {
-        fail two_readings(thousands.text, rest.text, words[at].text)
-      }
-
       at = 0  // The number is that plural's count, so there's no whole number.
     } else {
       value = Fraction.whole(number)
     }
   }
-
-  refuse_counted_singulars(words)
 
   spec var size = value.top() * vocabulary.whole_size
   while at < words.size {
@@ -232,7 +216,55 @@ pub fn parse(words: [Token], vocabulary: Vocabulary) -> Quantity {
   }
 
   refuse_disorder(words)
-  Quantity { text: words.map(word => word.text).join(" "), value }
+  value
+}
+
+fn can_add_up(words: [Token], vocabulary: Vocabulary) -> Bool {
+  _ = add_up(words, vocabulary) catch Mistake(_) { return false }
+  true
+}
+
+// The words have to be just parts, with each count before its plural.
+fn with_counts_after(words: [Token]) -> List<Token> {
+  var moved = List<Token>(), count_start = 0
+  for at, word in words {
+    if word.kind is not :part(_) { continue }
+    moved.push(word)
+    moved.extend(words[count_start..at])
+    count_start = at + 1
+  }
+
+  moved
+}
+
+// "IV milia III unciae" may be 4,000 and three unciae, or 4,003 unciae.
+fn refuse_two_readings(words: [Token], vocabulary: Vocabulary) {
+  var number_end = 0
+  _ = take_number(words, edit number_end)
+  if not (number_end == 3 and plural_at(words, number_end) and counts_come_first(words)) { return }
+
+  // Moving the counts of a faulty quantity could turn it into a different one.
+  var forms = List<Text>()
+  if can_add_up(words, vocabulary) {
+    for form in [words[..2] + with_counts_after(words[2..]), with_counts_after(words)] {
+      if can_add_up(form, vocabulary) { forms.push(tokens.join(form)) }
+    }
+  }
+
+  fail Mistake {
+    message: "\"{tokens.join(words)}\" has two readings, since \"milia\" may belong "
+      + "to the whole number or the count, so put the count after the plural"
+      + if forms.is_empty() { "" } else { ": {forms.join(", or ")}" },
+  }
+}
+
+pub fn parse(words: [Token], vocabulary: Vocabulary) -> Quantity {
+  claim if succeeds { reads_as(words, result.value, vocabulary) }
+  claim if succeeds { parts_descend(words) }
+  claim if succeeds { result.text == words.map(word => word.text).join(" ") }
+
+  refuse_two_readings(words, vocabulary)
+  Quantity { text: tokens.join(words), value: add_up(words, vocabulary) }
 }
 
 // As a unit, "I uncia" is likelier to mean one uncia than 1 1/12.

@@ -75,6 +75,20 @@ test "thousands and a small count can't come straight before the first plural" {
     .contains("put the count after the plural")
 }
 
+test "the forms that are offered for milia move every count, and can be read" {
+  for (text, offered) in [
+    (
+      "IV milia III unciae II scripula",
+      ": IV milia unciae III scripula II, or unciae IV milia III scripula II",
+    ),
+    ("IV milia I unciae scripulum", ": unciae IV milia I scripulum"),
+    ("IV milia III unciae semis", ""),
+    ("IV milia III unciae scripula", ""),
+  ] {
+    expect complaint(text).cut_text("after the plural").1 == offered
+  }
+}
+
 test "other quantities with milia and a plural are read" {
   expect value(each("IV milia unciae III", "MMMM III unciae")) == "4000 1/4"
   expect value("unciae IV milia III") == "333 7/12"

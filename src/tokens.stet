@@ -20,6 +20,8 @@ pub data Token { text: Text, kind: Kind }
 
 pub fn Token.is_in_digits(self) -> Bool { @text.bytes.all(byte => byte.is_digit()) }
 
+pub fn join(words: [Token]) -> Text { words.map(word => word.text).join(" ") }
+
 pub data UnknownWords { words: List<Text> }
 
 table sign_kind(character: Char) -> Kind? {
