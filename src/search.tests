@@ -3,9 +3,9 @@ import ./calculation { Step }
 import ./operator { Operator }
 import ./rounding { Method, Unit }
 
-const unit_denominators = [12, 1]
+const twelfth_and_whole = [12, 1]
 
-fn allowed() -> List<Rounding> {
+fn allowed(unit_denominators: [Int] = twelfth_and_whole) -> List<Rounding> {
   var all = List<Rounding>()
   for denominator in unit_denominators {
     unit = Unit.of("1/{denominator}", Fraction.of(1, denominator)) else panic("it's positive")
@@ -59,7 +59,7 @@ fn model_apply(operator: Operator, a: Ratio, b: Ratio) -> Ratio? {
 }
 
 // The value itself, and then each rounding of it.
-fn model_choices(value: Ratio) -> List<Ratio> {
+fn model_choices(value: Ratio, unit_denominators: [Int]) -> List<Ratio> {
   var choices: List<Ratio> = [value]
   half = if value.top < 0 { -value.bottom } else { value.bottom }
   for n in unit_denominators {
@@ -94,40 +94,88 @@ fn Source.operand(self, at: Int) -> Operand {
   }
 }
 
-// Records the fewest roundings for every answer that can be reached.
-fn model_reach(moves: [Move], done: [Ratio], count: Int, edit fewest: Map<Fraction, Int>) {
+// A sequence has a position in `model_choices` for each step. The lowest rank is preferred: the
+// fewest roundings, then the latest steps, then the first units and methods.
+fn model_rank(sequence: [Int]) -> (Int, List<Int>, List<Int>) {
+  var negated_steps = List<Int>()
+  for at, choice in sequence {
+    if choice > 0 { negated_steps.push(-at) }
+  }
+
+  (negated_steps.size, negated_steps, sequence.filter(choice => choice > 0))
+}
+
+// Records the preferred sequence for every answer that can be reached.
+fn model_reach(
+  moves: [Move],
+  unit_denominators: [Int],
+  done: [Ratio],
+  sequence: [Int],
+  edit preferred: Map<Fraction, List<Int>>,
+) {
   move = moves.get(done.size) else {
     last = done[done.size - 1]
     answer = Fraction.whole(Integer.from_i128(last.top))
         .div(Fraction.whole(Integer.from_i128(last.bottom)))
       else panic("the bottom is positive")
-    fewest[answer] = min(count, fewest.get(answer) else count)
+    edit best = preferred.get_or_insert(answer, sequence)
+    if model_rank(sequence) < model_rank(best) { best = sequence }
     return
   }
 
   exact = model_apply(move.operator, move.left.ratio(done), move.right.ratio(done)) else return
-  for index, kept in model_choices(exact) {
-    model_reach(moves, done + [kept], count + min(index, 1), edit fewest)
+  for choice, kept in model_choices(exact, unit_denominators) {
+    model_reach(moves, unit_denominators, done + [kept], sequence + [choice], edit preferred)
   }
 }
 
-test "agrees with trying every choice at every step" (later: Moves, twelfths: i8) {
+// Searches for every figure that the model can reach, and for one other.
+fn expect_as_model(later: [Move], unit_denominators: [Int], other: Fraction) {
   moves = [opening] + later
-  var fewest = Map<Fraction, Int>(), steps = List<Step>()
-  model_reach(moves, [], 0, edit fewest)
+  var preferred = Map<Fraction, List<Int>>(), steps = List<Step>()
+  model_reach(moves, unit_denominators, [], [], edit preferred)
   for at, Move { left, operator, right } in moves {
     steps.push(Step { number: at + 1, left: left.operand(at), operator, right: right.operand(at) })
   }
 
   whole = Calculation { steps, answer: :step(steps.size - 1) }
-  for figure in fewest.keys() + [Fraction.of(twelfths, 12)] {
-    match find(whole, figure, allowed(), 1_000_000) {
+  roundings = allowed(unit_denominators)
+  for figure in preferred.keys() + [other] {
+    match find(whole, figure, roundings, 1_000_000) {
       :found(chosen) => {
-        expect fewest.get(figure) == chosen.count(choice => choice is not none)
+        sequence = preferred.get(figure) else panic("the model reaches whatever the search does")
+        expect chosen == sequence.map(choice => roundings.get(choice - 1))
         expect whole.answer.value(calculation.work_out(steps, chosen)) == figure
       }
-      :impossible => expect not fewest.has(figure)
-      :stopped(_) => panic("four steps take little work")
+      :impossible => expect not preferred.has(figure)
+      :stopped(_) => panic("a few steps take little work")
     }
+  }
+}
+
+test "agrees with trying every choice at every step" (later: Moves, twelfths: i8) {
+  expect_as_model(later, twelfth_and_whole, Fraction.of(twelfths, 12))
+}
+
+// Drawn moves seldom lead to a tie in which a later unit allows a later step. These often do.
+const close_moves = [
+  Move { left: :previous, operator: :plus, right: :first },
+  Move { left: :previous, operator: :divided_by, right: :constant(9) },
+  Move { left: :previous, operator: :times, right: :constant(7) },
+  Move { left: :previous, operator: :divided_by, right: :first },
+]
+
+// The model ranks steps before it looks at units, so their order can't change which steps it
+// rounds.
+test "ties go to later steps, in whichever order the units are listed" {
+  set_time_limit(120s)
+  later: List<Move> = if each(false, true) {
+    close_moves[..]
+  } else {
+    [each(close_moves), each(close_moves), each(close_moves)]
+  }
+
+  for unit_denominators in [[288, 12, 1], [12, 288, 1], [1, 12, 288]] {
+    expect_as_model(later, unit_denominators, Fraction.of(1))
   }
 }
