@@ -28,13 +28,17 @@ The same goes for an amount in brackets. If the remainder is wanted, rule 3 has 
 13. `--write-in` changes only the wording. Every value, verdict, rounding, slip and habit is the same
     with it as without.
 14. A refusal never recommends a form that can't be read.
+15. Given enough effort, reordering the units never changes which steps an explanation rounds.
 
 ## Other rules
 - Only the results of steps are rounded, never a given quantity. Truncating goes toward zero, and
   rounding takes a half away from zero.
-- The explanation that's shown has the fewest roundings. Ties go to later steps, then to the unit
-  that's listed first, then to truncating. If the search runs out of effort, rounding in the same way
-  at every step is still tried, and may be shown though a shorter explanation exists.
+- The explanation that's shown has the fewest roundings. Of those, the later first rounded step wins,
+  then the later second, and so on. If all their steps are the same, their roundings are compared from
+  first to last, each by the unit that's listed first and then by truncating.
+- If the effort runs out while a tie is being settled, the best explanation so far is shown. If it runs
+  out before any is found, rounding in the same way at every step is still tried, and may be shown
+  though a shorter explanation exists.
 - A sequence of roundings that leads to a division by zero explains nothing. A division by zero in the
   exact working is a mistake, and is reported once the worksheet has no others. One that comes from
   carried figures is no mistake, and the figure still follows if a rounding avoids it and gives the figure.

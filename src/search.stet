@@ -1,4 +1,5 @@
-// Looks for the fewest roundings that turn a calculation's answer into a given figure.
+// Looks for the fewest roundings that turn a calculation's answer into a given figure. A tie goes
+// to the later steps, from the first on, and only then to the roundings that are listed first.
 //
 // It's proved to miss nothing. What it finds is only a proposal, which the module verdict works out
 // again before anything is called explained.
@@ -35,6 +36,9 @@ pub spec fn choice_count(chosen: [Rounding?]) -> Int { chosen.count(choice => ch
 
 type OutOfWork {}
 
+// A sequence that gives the figure. `rounded` has the positions of the steps that it rounds.
+type Candidate { chosen: List<Rounding?>, rounded: List<Int> }
+
 // `values` and `chosen` have an entry for each step, and hold the sequence that's being tried.
 type Search {
   calculation: read Calculation,
@@ -44,6 +48,7 @@ type Search {
   chosen: List<Rounding?>,
   work_left: Int,
   has_placed_all: Bool = false,
+  best: Candidate? = none,
 }
 
 fn Search.spend(edit self) {
@@ -96,8 +101,17 @@ fn Search.work_from(edit self, first: Int) -> Int {
   @values.size
 }
 
-// Tries each way to place `count` more roundings, from step `first` on.
-fn Search.place(edit self, count: Int, first: Int) -> Bool {
+// Whether rounding these steps, and `count` more after them, could beat the best sequence so far.
+// The same steps can't, since the roundings are tried in the order of preference.
+fn Search.can_beat_best(self, rounded: [Int], count: Int) -> Bool {
+  best = @best else return true
+  last_steps = List.filled_by(count, index => @values.size - count + index)
+  rounded + last_steps > best.rounded
+}
+
+// Tries each way to place `count` more roundings, from step `first` on, and keeps the best that
+// gives the figure. `rounded` has the positions of those that are placed already.
+fn Search.place(edit self, count: Int, first: Int, rounded: [Int]) {
   proved require 0 <= first <= @values.size
     and @values.size == @calculation.steps.size
     and @chosen.size == @values.size
@@ -105,25 +119,25 @@ fn Search.place(edit self, count: Int, first: Int) -> Bool {
   proved require every at in first..@chosen.size { @chosen[at] is none }
   claim @has_same_goal(old self) and (@has_placed_all or not old @has_placed_all)
   claim if succeeds { @values[..first] == old @values[..first] }
-  claim if succeeds and not result {
+  claim if succeeds and @best is none {
     every rows: List<Row> {
       if (old self).can_reach(rows, first) { @has_ruled_out(rows, count, first) }
     }
   }
 
-  // It adds at most `count` roundings, all of them allowed, and takes them back if they don't help.
-  claim if succeeds {
-    if result {
-      adds_at_most(count, old @chosen, @chosen, @allowed)
-    } else {
-      @chosen == old @chosen
-    }
-  }
+  // A new best adds at most `count` roundings, all of them allowed.
+  claim @best == old @best
+    or @best is some(best) and adds_at_most(count, old @chosen, best.chosen, @allowed)
+  claim if succeeds { @chosen == old @chosen }
 
   end = @work_from(first)
   if count == 0 {
     @has_placed_all = true
-    return end == @values.size and value_of(@calculation.answer, @values) == @figure
+    if end == @values.size and value_of(@calculation.answer, @values) == @figure {
+      @best = Candidate { chosen: @chosen, rounded }
+    }
+
+    return
   }
 
   spec unrounded = @values
@@ -133,24 +147,27 @@ fn Search.place(edit self, count: Int, first: Int) -> Bool {
   for at in reverse first..end {
     invariant @values[..at] == unrounded[..at]
     invariant every rows: List<Row> {
-      if (old self).can_reach(rows, first) and next_rounded(rows, first) >= at {
+      if @best is none and (old self).can_reach(rows, first) and next_rounded(rows, first) >= at {
         @has_ruled_out(rows, count, first)
       }
     }
 
     exact = @values[at]
+    now_rounded = rounded + [at]
     var tried: List<Fraction> = [exact]
     for done, rounding in @allowed {
       invariant @chosen == (old @chosen).with_item_at(at, @chosen[at])
       invariant has_results(tried, @allowed[..done], exact)
       invariant every rows: List<Row> {
-        if (old self).can_reach(rows, first)
+        if @best is none
+            and (old self).can_reach(rows, first)
             and (next_rounded(rows, first) > at
               or next_rounded(rows, first) == at and tried.has(rows[at].kept)) {
           @has_ruled_out(rows, count, first)
         }
       }
 
+      if not @can_beat_best(now_rounded, count - 1) { break }
       @spend()
       kept = rounding.apply(exact)
       prove every other: Fraction {
@@ -163,13 +180,11 @@ fn Search.place(edit self, count: Int, first: Int) -> Bool {
       tried.push(kept)
       @values[at] = kept
       @chosen[at] = rounding
-      if @place(count - 1, at + 1) { return true }
+      @place(count - 1, at + 1, now_rounded)
     }
 
     @chosen[at] = none
   }
-
-  false
 }
 
 // The number of sequences grows exponentially with the steps, so the search stops after
@@ -211,8 +226,12 @@ pub fn find(
     }
 
     search.has_placed_all = false
-    is_found = search.place(count, 0) catch OutOfWork {} { return :stopped(count) }
-    if is_found { return :found(search.chosen) }
+    search.place(count, 0, []) catch OutOfWork {} {
+      // If only a tie is left to settle, the best so far still gives the figure.
+      if search.best is none { return :stopped(count) }
+    }
+
+    if search.best is some(best) { return :found(best.chosen) }
 
     // If no sequence has this many roundings that change anything, then none has more.
     if not search.has_placed_all { break }

@@ -49,3 +49,17 @@ test "a search that stops early still tries the steady habits" {
     == "1 truncate I, 2 truncate I, 3 truncate I"
   expect verdict("X / VII * XI / III\nauthor: C", work_limit: 3) == "undecided from 1"
 }
+
+test "a figure is still explained if the effort runs out while a tie is being settled" {
+  var verdicts = List<Text>()
+  for limit in 1..=200 {
+    verdicts.push(verdict("IV / VII * VII / IX\nauthor: triens", limit))
+  }
+
+  verdicts.dedup()
+  expect verdicts == [
+    "1 truncate uncia, 2 truncate uncia, 3 truncate uncia",  // a habit, before any is found
+    "1 truncate scripulum, 2 truncate I",
+    "1 truncate uncia, 3 truncate uncia",
+  ]
+}
