@@ -1176,3 +1176,11 @@ test "a tie goes to the later second step, and not to the first step's unit" wit
     expect run_command("handout - --follow", input: sheet).stdout.contains("Follows{working}")
   })
 }
+
+test "a form feed that begins a line doesn't move a mistake to the next" with scenarios {
+  with_tool(() => {
+    expect run_command("handout -", input: "\u{c}foo\n") == refusal(`-:1: unknown word "foo"`)
+    write_file("sheet.txt", "{each("", "\u{c}")}note: x\u{b}\u{c}foo\n")
+    expect run_command("handout sheet.txt") == refusal(`sheet.txt:2: unknown word "foo"`)
+  })
+}
