@@ -69,4 +69,5 @@ The same goes for an amount in brackets. If the remainder is wanted, rule 3 has 
   `--vocabulary` or `--effort` is repeated, only the last counts.
 - In a file, # starts a comment, except in a title or a note. In `calc`, it's an unknown word.
 - A line of a file ends at any of Unicode's line breaks: LF, CR LF, a lone CR, a vertical tab, a form
-  feed (unless it begins the line), U+0085, or the line or paragraph separator.
+  feed (unless it begins the line), U+0085, or the line or paragraph separator. So if a line starts with
+  two form feeds, the second ends it.

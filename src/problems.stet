@@ -11,14 +11,23 @@ pub data Problems { list: List<Problem> }
 // Returns the line up to its comment, which starts with #.
 pub fn without_comment(line: Str) -> Str { line.cut('#').0 }
 
-// A pair comes before its parts, so that it ends just one line. A form feed that begins a line only
-// marks a new page.
-const line_breaks = ["\r\n", "\r", "\n\u{c}", "\u{b}", "\u{c}", "\u{85}", "\u{2028}", "\u{2029}"]
+const form_feed = '\u{c}'
+const line_breaks: [Char] = ['\n', '\r', '\u{b}', form_feed, '\u{85}', '\u{2028}', '\u{2029}']
+const byte_order_mark = "\u{feff}"
 
 // Turns the other line breaks that editors write into LF. Otherwise a comment would run on past
-// one, and hide the lines below it.
+// one, and hide the lines below it. A form feed that begins a line only marks a new page, and is
+// dropped.
 pub fn with_plain_line_breaks(text: Str) -> Text {
-  var plain: Text = text
-  for line_break in line_breaks { plain = plain.replace(line_break, "\n") }
+  var plain = "", is_line_start = true
+  for character in text.trim_prefix(byte_order_mark).replace("\r\n", "\n").chars {
+    if is_line_start and character == form_feed {
+      is_line_start = false
+    } else {
+      is_line_start = line_breaks.has(character)
+      plain.push_char(if is_line_start { '\n' } else { character })
+    }
+  }
+
   plain
 }

@@ -26,3 +26,7 @@ test "lines keep their numbers, however each one ends and whichever begin a page
 
   expect with_plain_line_breaks(text).lines() == lines
 }
+
+test "only the first of two form feeds begins its line" {
+  expect with_plain_line_breaks("a\n\u{c}\u{c}b") == "a\n\nb"
+}
