@@ -1,17 +1,10 @@
 # Notes
 
-## Open question
-May `--write-in` give a remainder to a value that has an exact name? Its ticket makes a remainder of
-whatever the listed parts leave, so with `--write-in uncia`, 1 1/8 would be "I uncia, remainder 1/2
-uncia". That breaks rule 3, which the ticket doesn't mention, so the rule is kept. For just those
-values, what the listed parts leave is written in the vocabulary's smaller parts: "I uncia semuncia".
-The same goes for an amount in brackets. If the remainder is wanted, rule 3 has to change.
-
 ## Rules that must always hold
 1. The calculation is exact, however large or fine its numbers become.
 2. The named parts plus the stated remainder always equal the exact result.
-3. A result that has an exact name is never given a remainder. The whole vocabulary decides what has
-   a name, whatever `--write-in` lists.
+3. A result that has an exact name is never given a remainder, and nor is an amount in brackets. The
+   whole vocabulary decides what has a name, whatever `--write-in` lists.
 4. An author's figure is called explained only when a displayed sequence of roundings reproduces it.
 5. A figure is called not explained only when every sequence of roundings has been tried.
 6. Unknown words are reported and never skipped.
