@@ -52,8 +52,7 @@
   1,000 that follows "milia" belongs to it, except in the quantities that README.md says are refused.
 - A refusal offers no form that divides by zero. If a remainder comes straight after a quantity, as in
   `I semis 3/7 scripulum`, it offers their sum.
-- Only one mistake in a quantity is reported. The two readings of "milia" come first, then a one between
-  a plural and a singular, and the order of the parts comes last.
+- If words with two readings have a faulty quantity too, the refusal gives that fault in place of forms.
 - Irregular numerals, such as IIX and IC, are unknown words. So are numerals with a bar over them.
 - Fraction words are read whatever their case, macrons or breves. Names of results keep their case,
   can be given only once, and can't be fraction words or be spelled with I, V, X, L, C, D and M alone.

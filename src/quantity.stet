@@ -243,18 +243,17 @@ fn refuse_two_readings(words: [Token], vocabulary: Vocabulary) {
   _ = take_number(words, edit number_end)
   if not (number_end == 3 and plural_at(words, number_end) and counts_come_first(words)) { return }
 
-  // Moving the counts of a faulty quantity could turn it into a different one.
-  var forms = List<Text>()
-  if can_add_up(words, vocabulary) {
-    for form in [words[..2] + with_counts_after(words[2..]), with_counts_after(words)] {
-      if can_add_up(form, vocabulary) { forms.push(tokens.join(form)) }
-    }
-  }
+  advice = "\"{tokens.join(words)}\" has two readings, since \"milia\" may belong "
+    + "to the whole number or the count, so put the count after the plural"
 
+  // Moving the counts of a faulty quantity could turn it into a different one.
+  _ = add_up(words, vocabulary) catch e { fail Mistake { message: "{advice}; also, {e.message}" } }
+
+  forms = [words[..2] + with_counts_after(words[2..]), with_counts_after(words)]
+    .filter(form => can_add_up(form, vocabulary))
+    .map(form => tokens.join(form))
   fail Mistake {
-    message: "\"{tokens.join(words)}\" has two readings, since \"milia\" may belong "
-      + "to the whole number or the count, so put the count after the plural"
-      + if forms.is_empty() { "" } else { ": {forms.join(", or ")}" },
+    message: if forms.is_empty() { advice } else { "{advice}: {forms.join(", or ")}" },
   }
 }
 

@@ -82,8 +82,9 @@ test "the forms that are offered for milia move every count, and can be read" {
       ": IV milia unciae III scripula II, or unciae IV milia III scripula II",
     ),
     ("IV milia I unciae scripulum", ": unciae IV milia I scripulum"),
-    ("IV milia III unciae semis", ""),
-    ("IV milia III unciae scripula", ""),
+    ("IV milia III unciae I sextulae scripulum", ""),
+    ("IV milia III unciae semis", "; also, {complaint("III unciae semis")}"),
+    ("IV milia III unciae scripula", "; also, {complaint("III unciae scripula")}"),
   ] {
     expect complaint(text).cut_text("after the plural").1 == offered
   }
