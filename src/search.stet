@@ -220,6 +220,8 @@ pub fn find(
   }
 
   for count in 0..=size {
+    // Each count starts afresh, with every smaller one ruled out.
+    invariant search.best is none
     invariant search.chosen.size == size and search.chosen.all(choice => choice is none)
     invariant every rows: List<Row> {
       if explains(rows, calculation, figure, allowed) { rounding_count(rows) >= count }
