@@ -1,7 +1,26 @@
 // These tests run the real main on a simulated machine.
 import server/scenarios { CommandResult, run_command, write_file }
 
-fn with_tool(scene: fn()) { scenarios.run(main, autostart: false, scene) }
+pub fn with_tool(scene: fn()) { scenarios.run(main, autostart: false, scene) }
+
+// Runs one command on a new machine that has these files, each with its name and its text.
+pub fn run_once(arguments: Str, files: [(Str, Str)] = [], input: Str = "") -> CommandResult {
+  var ended = CommandResult {}
+  with_tool(() => {
+    for (name, text) in files { write_file(name, text) }
+    ended = run_command(arguments, input)
+  })
+
+  ended
+}
+
+// How a command ends that prints just these lines.
+pub fn printout(lines: Str) -> CommandResult { CommandResult { stdout: "{lines}\n" } }
+
+// How a command ends that reports just this mistake.
+pub fn refusal(message: Str) -> CommandResult {
+  CommandResult { exit_code: 1, stderr: "uncia: {message}\n" }
+}
 
 test "a formula may come from the command line, a file or standard input" with scenarios {
   expected = CommandResult {
@@ -43,13 +62,8 @@ test "the vocabulary can be printed, edited and used" with scenarios {
 }
 
 test "a faulty vocabulary is reported under its own name" with scenarios {
-  with_tool(() => {
-    write_file("words", "1/2 | a | b\n1/4 | a | c\n")
-    expect run_command("--vocabulary words calc I") == CommandResult {
-      exit_code: 1,
-      stderr: "uncia: words:2: \"a\" already has another meaning\n",
-    }
-  })
+  expect run_once("--vocabulary words calc I", [("words", "1/2 | a | b\n1/4 | a | c\n")])
+    == refusal(`words:2: "a" already has another meaning`)
 }
 
 test "a file that can't be read exits with 2" with scenarios {
@@ -187,10 +201,7 @@ test "the scripulum is still tried, after a smaller part" with scenarios {
                 truncate to scripulum: 3 89/96, dropping 1/672 (siliquae II + 4/7 siliqua)
       Giving    3 89/96, which is the author's figure
     """
-  with_tool(() => {
-    write_file("words", fine_words)
-    expect run_command("{perimeter} --vocabulary words") == CommandResult { stdout: "{expected}\n" }
-  })
+  expect run_once("{perimeter} --vocabulary words", [("words", fine_words)]) == printout(expected)
 }
 
 test "--round-to replaces all of the usual units" with scenarios {
@@ -211,11 +222,8 @@ test "--round-to replaces all of the usual units" with scenarios {
                 round to siliqua     1/576 below    III deunx scripula III siliquae III
       Verdict   Not explained: no mixture of these roundings gives the figure.
     """
-  with_tool(() => {
-    write_file("words", fine_words)
-    expect run_command("{perimeter} --vocabulary words --round-to siliqua")
-      == CommandResult { stdout: "{expected}\n" }
-  })
+  expect run_once("{perimeter} --vocabulary words --round-to siliqua", [("words", fine_words)])
+    == printout(expected)
 }
 
 test "the 288th isn't tried if it has no name" with scenarios {
@@ -237,15 +245,9 @@ test "the 288th isn't tried if it has no name" with scenarios {
                 round to whole number     41/96 above    I
       Verdict   Not explained: no mixture of these roundings gives the figure.
     """
-  with_tool(() => {
-    write_file("words", "1/12 | uncia | unciae\n1/1728 | siliqua | siliquae\n")
-    expect run_command("calc 'X / VII' --author 'I unciae V siliquae XVIII' --vocabulary words")
-      == CommandResult { stdout: "{expected}\n" }
-  })
-}
-
-fn refusal(message: Str) -> CommandResult {
-  CommandResult { exit_code: 1, stderr: "uncia: {message}\n" }
+  command = "calc 'X / VII' --author 'I unciae V siliquae XVIII' --vocabulary words"
+  words = "1/12 | uncia | unciae\n1/1728 | siliqua | siliquae\n"
+  expect run_once(command, [("words", words)]) == printout(expected)
 }
 
 test "a remainder that's copied from a handout is refused" with scenarios {
@@ -259,12 +261,10 @@ test "a remainder that's copied from a handout is refused" with scenarios {
 
 test "a count that could belong to milia is refused, wherever the quantity is" with scenarios {
   command = each("calc", "calc 'MMMM + quadrans' --author", "calc I --round-to")
-  with_tool(() => {
-    expect run_command("{command} 'IV milia III unciae'") == refusal(
-      `"IV milia III unciae" has two readings, since "milia" may belong to the whole number or the count, `
-        + "so put the count after the plural: IV milia unciae III, or unciae IV milia III"
-    )
-  })
+  expect run_once("{command} 'IV milia III unciae'") == refusal(
+    `"IV milia III unciae" has two readings, since "milia" may belong to the whole number or the count, `
+      + "so put the count after the plural: IV milia unciae III, or unciae IV milia III"
+  )
 }
 
 test "author = I is refused, along with the other lines' mistakes" with scenarios {
@@ -326,9 +326,7 @@ test "what only resembles a refused line is read" with scenarios {
       Given     IV milia D III unciae = 4500 1/4
       Exactly   IV milia D quadrans
     """
-  with_tool(() => {
-    expect run_command("handout -", input: sheet) == CommandResult { stdout: "{expected}\n" }
-  })
+  expect run_once("handout -", input: sheet) == printout(expected)
 }
 
 test "only handout takes --follow" with scenarios {
@@ -341,13 +339,6 @@ test "only handout takes --follow" with scenarios {
       ended = run_command(command)
       expect ended.exit_code == 2 and ended.stdout == "" and ended.stderr.contains("--follow")
     }
-  })
-}
-
-fn expect_followed(sheet: Str, expected: Str) {
-  with_tool(() => {
-    write_file("sheet.txt", "{sheet}\n")
-    expect run_command("handout sheet.txt --follow") == CommandResult { stdout: "{expected}\n" }
   })
 }
 
@@ -430,7 +421,7 @@ test "a variant may follow where the main figure does not" with scenarios {
       Habit     truncate to uncia fits 1 of 2; figures missed: 2
       Habit     round to uncia fits 1 of 2; figures missed: 2
     """
-  expect_followed(sheet, expected)
+  expect run_once("handout sheet.txt --follow", [("sheet.txt", "{sheet}\n")]) == printout(expected)
 }
 
 test "witnesses tell an author's slip from a copyist's" with scenarios {
@@ -534,7 +525,7 @@ test "witnesses tell an author's slip from a copyist's" with scenarios {
       Habit     truncate to whole number fits 2 of 5; figures missed: 1, 3, 4
       Habit     round to whole number fits 2 of 5; figures missed: 1, 3, 4
     """
-  expect_followed(sheet, expected)
+  expect run_once("handout sheet.txt --follow", [("sheet.txt", "{sheet}\n")]) == printout(expected)
 }
 
 test "one habit fits both of Frontinus's figures" with scenarios {
@@ -599,7 +590,7 @@ test "one habit fits both of Frontinus's figures" with scenarios {
       2. I semis * XXII / VII: Explained
       Habit     round to scripulum fits 2 of 2
     """
-  expect_followed(sheet, expected)
+  expect run_once("handout sheet.txt --follow", [("sheet.txt", "{sheet}\n")]) == printout(expected)
 }
 
 test "a main figure is carried through a name that has none" with scenarios {
@@ -667,7 +658,7 @@ test "a main figure is carried through a name that has none" with scenarios {
       Slip      figure 1, perhaps the author's
       Habit     truncate to uncia fits 1 of 2; figures missed: 1
     """
-  expect_followed(sheet, expected)
+  expect run_once("handout sheet.txt --follow", [("sheet.txt", "{sheet}\n")]) == printout(expected)
 }
 
 test "a figure may follow with no step at all" with scenarios {
@@ -718,7 +709,7 @@ test "a figure may follow with no step at all" with scenarios {
       Slip      figure 1, source unknown
       Habit     none fits
     """
-  expect_followed(sheet, expected)
+  expect run_once("handout sheet.txt --follow", [("sheet.txt", "{sheet}\n")]) == printout(expected)
 }
 
 test "a carried figure may lead to a division by zero" with scenarios {
@@ -763,7 +754,7 @@ test "a carried figure may lead to a division by zero" with scenarios {
       Habit     truncate to whole number fits 1 of 2; figures missed: 2
       Habit     round to whole number fits 1 of 2; figures missed: 2
     """
-  expect_followed(sheet, expected)
+  expect run_once("handout sheet.txt --follow", [("sheet.txt", "{sheet}\n")]) == printout(expected)
 }
 
 test "a figure for b says nothing about a" with scenarios {
@@ -811,7 +802,7 @@ test "a figure for b says nothing about a" with scenarios {
       Slip      figure 2, source unknown
       Habit     none fits
     """
-  expect_followed(sheet, expected)
+  expect run_once("handout sheet.txt --follow", [("sheet.txt", "{sheet}\n")]) == printout(expected)
 }
 
 test "a worksheet with no figures has no summary" with scenarios {
@@ -825,7 +816,7 @@ test "a worksheet with no figures has no summary" with scenarios {
       Step 1    10 ÷ 7 = 1 3/7
       Exactly   I quincunx scripula III, remainder 3/7 scripulum
     """
-  expect_followed(sheet, expected)
+  expect run_once("handout sheet.txt --follow", [("sheet.txt", "{sheet}\n")]) == printout(expected)
 }
 
 test "Frontinus's figure and the Compare table can be in the same parts" with scenarios {
@@ -861,9 +852,7 @@ test "Frontinus's figure and the Compare table can be in the same parts" with sc
                 round to scripulum: 1 127/288, adding 7/7200 (7/25 scripulum)
       Giving    1 127/288, which is the author's figure
     """
-  with_tool(() => {
-    expect run_command(command) == CommandResult { stdout: "{expected}\n" }
-  })
+  expect run_once(command) == printout(expected)
 }
 
 test "a remainder and an amount are fractions of the smallest listed part" with scenarios {
@@ -885,9 +874,7 @@ test "a remainder and an amount are fractions of the smallest listed part" with 
                 truncate to uncia: 1 5/12, dropping 1/84 (1/7 uncia)
       Giving    1 5/12, which is the author's figure
     """
-  with_tool(() => {
-    expect run_command(command) == CommandResult { stdout: "{expected}\n" }
-  })
+  expect run_once(command) == printout(expected)
 }
 
 test "the lists of a repeated --write-in are joined" with scenarios {
@@ -902,9 +889,7 @@ test "the lists of a repeated --write-in are joined" with scenarios {
       Step 2    1/7 − 3 = -2 6/7
       Exactly   minus (II semis unciae IV, remainder 2/7 uncia)
     """
-  with_tool(() => {
-    expect run_command(command) == CommandResult { stdout: "{expected}\n" }
-  })
+  expect run_once(command) == printout(expected)
 }
 
 test "a followed handout is in the listed parts, and its units keep their names" with scenarios {
@@ -967,10 +952,7 @@ test "a followed handout is in the listed parts, and its units keep their names"
       2. share * III: Explained; follows
       Habit     truncate to sextula fits 2 of 2
     """
-  with_tool(() => {
-    write_file("sheet.txt", "{sheet}\n")
-    expect run_command(command) == CommandResult { stdout: "{expected}\n" }
-  })
+  expect run_once(command, [("sheet.txt", "{sheet}\n")]) == printout(expected)
 }
 
 test "the listed parts may come from an edited vocabulary" with scenarios {
@@ -993,10 +975,7 @@ test "the listed parts may come from an edited vocabulary" with scenarios {
       Author    uncia scripula XIV dimidium = 77/576
       Verdict   Exact: nothing was dropped.
     """
-  with_tool(() => {
-    write_file("field.words", "{words}\n")
-    expect run_command(command) == CommandResult { stdout: "{expected}\n" }
-  })
+  expect run_once(command, [("field.words", "{words}\n")]) == printout(expected)
 }
 
 test "a mistake in --write-in is reported, and no handout is printed" with scenarios {
@@ -1029,27 +1008,19 @@ test "a mistake in --write-in doesn't hide those in the calculation" with scenar
 }
 
 test "a part that isn't listed is still read, and still has its exact name" with scenarios {
-  with_tool(() => {
-    expect run_command("calc 'I sescuncia' --write-in uncia") == CommandResult {
-      stdout: "I sescuncia\n  Given     I sescuncia = 1 1/8\n  Exactly   I uncia semuncia\n",
-    }
-  })
+  expect run_once("calc 'I sescuncia' --write-in uncia")
+    == printout("I sescuncia\n  Given     I sescuncia = 1 1/8\n  Exactly   I uncia semuncia")
 }
 
 test "the number one between a plural and a singular is refused" with scenarios {
   command = each("calc", "calc 'CXXI / CCLXXXVIII' --author", "calc I --round-to")
-  with_tool(() => {
-    expect run_command("{command} 'V unciae I scripulum'") == refusal(
-      `"I" can't stand between "unciae" and "scripulum", since a singular takes no count`
-    )
-  })
+  expect run_once("{command} 'V unciae I scripulum'")
+    == refusal(`"I" can't stand between "unciae" and "scripulum", since a singular takes no count`)
 }
 
 test "a unit that begins with the number one and a singular is refused" with scenarios {
-  with_tool(() => {
-    expect run_command("calc 'X / VII' --author 'I quincunx' --round-to 'I semuncia'")
-      == refusal(`a unit can't begin with "I semuncia", since a singular takes no count`)
-  })
+  expect run_once("calc 'X / VII' --author 'I quincunx' --round-to 'I semuncia'")
+    == refusal(`a unit can't begin with "I semuncia", since a singular takes no count`)
 }
 
 test "parts that don't go from largest to smallest are refused" with scenarios {
@@ -1064,12 +1035,9 @@ test "parts that don't go from largest to smallest are refused" with scenarios {
 }
 
 test "a name of two words isn't counted twice" with scenarios {
-  with_tool(() => {
-    write_file("ninths.words", "1/9 | nona pars | nonae partes\n")
-    expect run_command("calc 'XVIII * nona pars' --vocabulary ninths.words") == refusal(
-      `"pars" can't come after "nona", since parts go from largest to smallest, once each`
-    )
-  })
+  words = "1/9 | nona pars | nonae partes\n"
+  expect run_once("calc 'XVIII * nona pars' --vocabulary ninths.words", [("ninths.words", words)])
+    == refusal(`"pars" can't come after "nona", since parts go from largest to smallest, once each`)
 }
 
 test "what only resembles a counted singular or parts out of order is read" with scenarios {
@@ -1117,23 +1085,17 @@ test "what only resembles a counted singular or parts out of order is read" with
       Step 3    10 ÷ 1/672 = 6720
       Exactly   VI milia DCCXX
     """
-  with_tool(() => {
-    expect run_command("handout -", input: sheet) == CommandResult { stdout: "{expected}\n" }
-  })
+  expect run_once("handout -", input: sheet) == printout(expected)
 }
 
 test "a remainder is offered in brackets, so that it can be divided by" with scenarios {
-  with_tool(() => {
-    expect run_command("calc 'X ÷ 3/7 scripulum'")
-      == refusal(`"3/7 scripulum" has two readings: write (3/7 * scripulum), or 3 / (7 scripulum)`)
-  })
+  expect run_once("calc 'X ÷ 3/7 scripulum'")
+    == refusal(`"3/7 scripulum" has two readings: write (3/7 * scripulum), or 3 / (7 scripulum)`)
 }
 
 test "a reading that would be refused too isn't offered" with scenarios {
-  with_tool(() => {
-    expect run_command("calc '100 / 5 unciae 3 scripula'")
-      == refusal(`"100/5 unciae 3 scripula" has two readings: write 100 / (5 unciae 3 scripula)`)
-  })
+  expect run_once("calc '100 / 5 unciae 3 scripula'")
+    == refusal(`"100/5 unciae 3 scripula" has two readings: write 100 / (5 unciae 3 scripula)`)
 }
 
 test "a tie goes to the later second step, and not to the first step's unit" with scenarios {
@@ -1167,14 +1129,11 @@ test "a tie goes to the later second step, and not to the first step's unit" wit
                 truncate to uncia: 1/2, dropping 1/18 (semuncia sextula)
       Giving    1/2, which is the author's figure
     """
-  with_tool(() => {
-    expect run_command("calc 'II / V * X / VI' --author semis")
-      == CommandResult { stdout: "{expected}\n" }
+  expect run_once("calc 'II / V * X / VI' --author semis") == printout(expected)
 
-    sheet = "a = I\nauthor: II\na / V * X / VI\nauthor: semis\n"
-    working = expected.cut_text("Explained").1 else panic("it has a verdict")
-    expect run_command("handout - --follow", input: sheet).stdout.contains("Follows{working}")
-  })
+  sheet = "a = I\nauthor: II\na / V * X / VI\nauthor: semis\n"
+  working = expected.cut_text("Explained").1 else panic("it has a verdict")
+  expect run_once("handout - --follow", input: sheet).stdout.contains("Follows{working}")
 }
 
 test "a form feed that begins a line doesn't move a mistake to the next" with scenarios {
