@@ -1,12 +1,17 @@
 import ./vocabulary
 
-fn handout(text: Str, work_limit: Int = 100_000) -> Text {
+pub fn text_of(sheet: Str, work_limit: Int = 100_000, should_follow: Bool = false) -> Text {
   latin = vocabulary.standard()
-  write(worksheet.parse(text, latin), wording.of_all(latin), work_limit).trim_suffix("\n")
+  write(worksheet.parse(sheet, latin), wording.of_all(latin), work_limit, should_follow)
+    .trim_suffix("\n")
+}
+
+fn followed(sheet: Str, work_limit: Int = 100_000) -> Text {
+  text_of(sheet, work_limit, should_follow: true)
 }
 
 test "each reading and each step is shown" {
-  expect handout("title: Säde\nnote: one\nnote: two\nd = I quadrans\nd * XXII / 7") == """
+  expect text_of("title: Säde\nnote: one\nnote: two\nd = I quadrans\nd * XXII / 7") == """
     Säde
     ====
 
@@ -27,7 +32,7 @@ test "each reading and each step is shown" {
 }
 
 test "a negative result is carried on" {
-  expect handout("1 - (1 - 3)") == """
+  expect text_of("1 - (1 - 3)") == """
     1 - (1 - 3)
       Step 1    1 − 3 = -2
                 minus (II)
@@ -37,18 +42,18 @@ test "a negative result is carried on" {
 }
 
 test "a figure is set beside the exact result" {
-  expect handout("1 / 3\nauthor: triens")
+  expect text_of("1 / 3\nauthor: triens")
     .ends_with("triens = 1/3\n  Verdict   Exact: nothing was dropped.")
-  expect handout("1 / 3\nauthor: quadrans").contains("1/12 (uncia) below the exact result")
-  expect handout("1 / 3\nauthor: semis").contains("1/6 (sextans) above the exact result")
+  expect text_of("1 / 3\nauthor: quadrans").contains("1/12 (uncia) below the exact result")
+  expect text_of("1 / 3\nauthor: semis").contains("1/6 (sextans) above the exact result")
 }
 
 test "a note can't send commands to the terminal" {
-  expect handout("note: a\u{1b}[2J\tb") == "a\u{fffd}[2J b"
+  expect text_of("note: a\u{1b}[2J\tb") == "a\u{fffd}[2J b"
 }
 
 test "an explanation shows every step that leads to the figure, and no others" {
-  expect handout("a = 10 / 7\nb = 1 + 1\na * 3 + 5 / 7\nauthor: III dodrans").ends_with("""
+  expect text_of("a = 10 / 7\nb = 1 + 1\na * 3 + 5 / 7\nauthor: III dodrans").ends_with("""
       Exactly   V
 
       Author    III dodrans = 3 3/4
@@ -72,27 +77,21 @@ test "an explanation shows every step that leads to the figure, and no others" {
 }
 
 test "a figure that no rounding gives isn't explained" {
-  expect handout("round to: I\n1 / (2 / 3)\nauthor: V").ends_with("""
+  expect text_of("round to: I\n1 / (2 / 3)\nauthor: V").ends_with("""
       Compare   At every step             The author is  Result
                 truncate to whole number                 a division by zero
                 round to whole number     4 above        I
       Verdict   Not explained: no mixture of these roundings gives the figure.
     """)
-  expect handout("I semis\nauthor: I")
+  expect text_of("I semis\nauthor: I")
     .ends_with("result\n  Verdict   Not explained: there is no step to round.")
 }
 
 test "a search that was cut short says so" {
-  expect handout("10 / 7 * 3\nauthor: C", work_limit: 2).ends_with("""
+  expect text_of("10 / 7 * 3\nauthor: C", work_limit: 2).ends_with("""
       Verdict   Undecided: the search stopped among sequences of 1 rounding.
                 A larger --effort, or fewer units to round to, may settle it.
     """)
-}
-
-fn followed(text: Str, work_limit: Int = 100_000) -> Text {
-  latin = vocabulary.standard()
-  write(worksheet.parse(text, latin), wording.of_all(latin), work_limit, should_follow: true)
-    .trim_suffix("\n")
 }
 
 test "a figure follows by the fewest roundings of the remaining steps" {
@@ -162,7 +161,7 @@ test "a slip's line gives the source that its witnesses point to" {
 
 test "without figures there is no summary" {
   text = each("", "title: t", "a = X / VII\na * II")
-  expect followed(text) == handout(text)
+  expect followed(text) == text_of(text)
 }
 
 test "a habit's line lists the figures that it misses" {

@@ -1,5 +1,8 @@
 import unicode
 
+// These are typed out, so that a break that's lost from the program's own list is noticed.
+pub const line_endings = ["\n", "\r\n", "\r", "\u{b}", "\u{c}", "\u{85}", "\u{2028}", "\u{2029}"]
+
 test "all of Unicode's white space ends a line, but for spaces and tabs" {
   for code in 0..=0x10ffff {
     character = Char.of(u32(code)) else continue
@@ -15,13 +18,12 @@ test "a new page doesn't shift the numbers of the lines after it" {
 }
 
 test "lines keep their numbers, however each one ends and whichever begin a page" {
-  endings = ["\n", "\r\n", "\r", "\u{b}", "\u{c}", "\u{85}", "\u{2028}", "\u{2029}"]
   lines = ["a", each("b", ""), "c"]
   var text: Text = each("", "\u{feff}")
   for at, line in lines {
     // An empty line always begins a page here, so that its end can't merge with the one before.
     page = if line.is_empty() { "\u{c}" } else { each("", "\u{c}") }
-    text.add("{page}{line}{if at < 2 { each(endings) } else { "" }}")
+    text.add("{page}{line}{if at < 2 { each(line_endings) } else { "" }}")
   }
 
   expect with_plain_line_breaks(text).lines() == lines

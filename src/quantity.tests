@@ -103,29 +103,33 @@ test "other quantities with milia and a plural are read" {
 // Some words, and how many scripula their writer meant.
 data Phrase { text: Text, size: Int }
 
-// Each phrase as it is, and then followed by each of several numbers of this size.
-fn with_numbers(phrases: [Phrase], size: Int, reword: fn(Text) -> Text) -> List<Phrase> {
+// Each phrase as it is, and then followed by each of the endings.
+fn with_endings(phrases: [Phrase], endings: [Phrase]) -> List<Phrase> {
   var longer = copy phrases
   for phrase in phrases {
-    for n in [3, 999, 1000, 4000, 4003, 4999] {
-      words = reword(numeral.write(Integer.from_int(n)))
-      longer.push(Phrase { text: "{phrase.text} {words}".trim(), size: phrase.size + n * size })
+    for Phrase { text, size } in endings {
+      longer.push(Phrase { text: "{phrase.text} {text}".trim(), size: phrase.size + size })
     }
   }
 
   longer
 }
 
+// Several counts of something of this size, each worded by `reword`.
+fn counts_of(size: Int, reword: fn(Text) -> Text) -> List<Phrase> {
+  [3, 999, 1000, 4000, 4003, 4999].map(n => Phrase {
+    text: reword(numeral.write(Integer.from_int(n))),
+    size: n * size,
+  })
+}
+
 test "a quantity is read as it was meant, or refused if the same words could mean another" {
   var meanings = Map<Text, List<Text>>()
   for is_count_first in [false, true] {
-    var phrases = with_numbers([Phrase { text: "", size: 0 }], 288, n => n)
+    var phrases = with_endings([Phrase { text: "", size: 0 }], counts_of(288, n => n))
     for (plural, size) in [("unciae", 24), ("scripula", 1)] {
-      phrases = with_numbers(phrases, size, n => if is_count_first {
-        "{n} {plural}"
-      } else {
-        "{plural} {n}"
-      })
+      counts = counts_of(size, n => if is_count_first { "{n} {plural}" } else { "{plural} {n}" })
+      phrases = with_endings(phrases, counts)
     }
 
     for phrase in phrases[1..] {
@@ -139,18 +143,6 @@ test "a quantity is read as it was meant, or refused if the same words could mea
     found = value(text) catch Mistake(_) { "refused" }
     expect "{text}: {found}" == "{text}: {if is_refused { "refused" } else { meant[0] }}"
   }
-}
-
-// Each phrase as it is, and then followed by each of the endings.
-fn with_endings(phrases: [Phrase], endings: [Phrase]) -> List<Phrase> {
-  var longer = copy phrases
-  for phrase in phrases {
-    for Phrase { text, size } in endings {
-      longer.push(Phrase { text: "{phrase.text} {text}".trim(), size: phrase.size + size })
-    }
-  }
-
-  longer
 }
 
 test "a count of one is read as it was meant, or refused if a singular comes next" {

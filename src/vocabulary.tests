@@ -73,6 +73,6 @@ test "the smallest part has to divide the others" {
 }
 
 test "a comment doesn't hide the next line, however its own ends" {
-  line_break = each("\n", "\r\n", "\r", "\u{b}", "\u{c}", "\u{85}", "\u{2028}", "\u{2029}")
+  line_break = each(problems.line_endings)
   expect parse("1/2 | a | b  # a half{line_break}1/4 | c | d").whole_size == 4
 }

@@ -142,7 +142,7 @@ test "an unknown word is reported wherever it's put" {
 }
 
 test "a comment or a note doesn't hide the next line, however its own ends" {
-  line_break = each("\n", "\r\n", "\r", "\u{b}", "\u{c}", "\u{85}", "\u{2028}", "\u{2029}")
+  line_break = each(problems.line_endings)
   expect complaints("{each("I + I  # a sum", "note: a sum")}{line_break}pes")
     == ["2: unknown word \"pes\""]
 }
