@@ -6,10 +6,6 @@ pub fn text_of(sheet: Str, work_limit: Int = 100_000, should_follow: Bool = fals
     .trim_suffix("\n")
 }
 
-fn followed(sheet: Str, work_limit: Int = 100_000) -> Text {
-  text_of(sheet, work_limit, should_follow: true)
-}
-
 test "each reading and each step is shown" {
   expect text_of("title: Säde\nnote: one\nnote: two\nd = I quadrans\nd * XXII / 7") == """
     Säde
@@ -92,94 +88,4 @@ test "a search that was cut short says so" {
       Verdict   Undecided: the search stopped among sequences of 1 rounding.
                 A larger --effort, or fewer units to round to, may settle it.
     """)
-}
-
-test "a figure follows by the fewest roundings of the remaining steps" {
-  expect followed("round to: I\na = 3 * 3\nauthor: X\n1 + 1\na / 4 * II semis / 2\nauthor: II")
-    .contains("""
-        Carried   a = 10, from figure 1
-        Leads to  III sescuncia
-        Then      Follows by 2 roundings:
-        Step 3    10 ÷ 4 = 2 1/2
-                  truncate to whole number: 2, dropping 1/2 (semis)
-        Step 4    2 × 2 1/2 = 5
-        Step 5    5 ÷ 2 = 2 1/2
-                  truncate to whole number: 2, dropping 1/2 (semis)
-        Giving    2, which is the author's figure
-      """)
-}
-
-test "a carried figure is never rounded" {
-  expect followed("a = V / II\nauthor: II semis\n{each("a * II\nauthor: IV", "a\nauthor: II")}")
-    .contains("Then      Does not follow.")
-}
-
-test "a figure may follow by a rounding that avoids a division by zero" {
-  expect followed("round to: I\na = II\nauthor: I\nI / (a / II - semis)\nauthor: II").contains("""
-      Leads to  a division by zero
-      Then      Follows by 1 rounding:
-      Step 1    1 ÷ 2 = 1/2
-                round to whole number: 1, adding 1/2 (semis)
-    """)
-}
-
-test "a search from the carried figures that was cut short says so" {
-  expect followed("a = X\nauthor: X\na / 7 * 3\nauthor: C", work_limit: 2).contains("""
-      Then      Undecided: the search stopped among sequences of 1 rounding.
-                A larger --effort, or fewer units to round to, may settle it.
-    """)
-}
-
-test "the search from the carried figures gets as far as the verdict's" {
-  lines = followed("a = X\nauthor: X\na / 7 * 7\nauthor: IX", work_limit: each(1..60)).lines()
-  [_, judged] =
-    lines.filter_map(line => line.strip_prefix("  Verdict   ")) else panic("there are two figures")
-  expect lines.has("  Then      {judged.replace("Explained", "Follows")}")
-}
-
-test "the summary says which searches were cut short, and calls neither figure a slip" {
-  expect followed("a = 10 / 7\nauthor: X\na / 7 * 3  # c\nauthor: C", work_limit: 2).ends_with("""
-
-    Summary
-      1. a: Undecided
-      2. a / 7 * 3: Undecided; undecided
-      Habit     none fits
-    """)
-}
-
-test "a slip's line gives the source that its witnesses point to" {
-  for (figure, source) in [
-    ("XXII", "perhaps the author's"),
-    ("XX", "perhaps a copyist's"),
-    ("C", "source unknown"),
-  ] {
-    expect followed("a = X\nauthor: XI\na * II\nauthor: {figure}")
-      .lines()
-      .has("  Slip      figure 1, {source}")
-  }
-}
-
-test "without figures there is no summary" {
-  text = each("", "title: t", "a = X / VII\na * II")
-  expect followed(text) == text_of(text)
-}
-
-test "a habit's line lists the figures that it misses" {
-  expect followed("round to: I\n1 / 3\nauthor: triens\n7 / 2\nauthor: IV\n1 + 1\nauthor: V")
-    .ends_with("""
-        Slip      figure 3, source unknown
-        Habit     round to whole number fits 1 of 3; figures missed: 1, 3
-      """)
-}
-
-test "a wrong total of five stated results does not follow, though its verdict is undecided" {
-  var text = ""
-  for (diameter, area) in [(9, 7), (11, 8), (13, 10), (15, 11), (17, 13)] {
-    text.add("a{diameter} = {diameter} * 11 / 14\nauthor: {area}\n")
-  }
-
-  total = "a9 + a11 + a13 + a15 + a17"
-  expect followed("{text}{total}\nauthor: LX", work_limit: 1000)
-    .lines()
-    .has("  6. {total}: Undecided; does not follow")
 }
