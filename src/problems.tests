@@ -1,4 +1,6 @@
 import unicode
+import server/scenarios { run_command, write_file }
+import ./main { refusal, with_tool }
 
 // These are typed out, so that a break that's lost from the program's own list is noticed.
 pub const line_endings = ["\n", "\r\n", "\r", "\u{b}", "\u{c}", "\u{85}", "\u{2028}", "\u{2029}"]
@@ -31,4 +33,12 @@ test "lines keep their numbers, however each one ends and whichever begin a page
 
 test "only the first of two form feeds begins its line" {
   expect with_plain_line_breaks("a\n\u{c}\u{c}b") == "a\n\nb"
+}
+
+test "a form feed that begins a line doesn't move a mistake to the next" with scenarios {
+  with_tool(() => {
+    expect run_command("handout -", input: "\u{c}foo\n") == refusal(`-:1: unknown word "foo"`)
+    write_file("sheet.txt", "{each("", "\u{c}")}note: x\u{b}\u{c}foo\n")
+    expect run_command("handout sheet.txt") == refusal(`sheet.txt:2: unknown word "foo"`)
+  })
 }

@@ -1,5 +1,7 @@
+import server/scenarios
 import ./vocabulary
 import ./worksheet
+import ./main { printout, run_once }
 
 // Judges the figure on the worksheet's last line.
 fn verdict(text: Str, work_limit: Int = 100_000) -> Text {
@@ -62,4 +64,42 @@ test "a figure is still explained if the effort runs out while a tie is being se
     "1 truncate scripulum, 2 truncate I",
     "1 truncate uncia, 3 truncate uncia",
   ]
+}
+
+test "a tie goes to the later second step, and not to the first step's unit" with scenarios {
+  expected = """
+    II / V * X / VI
+      Given     II = 2
+      Given     V = 5
+      Given     X = 10
+      Given     VI = 6
+      Step 1    2 ÷ 5 = 2/5
+                triens semuncia sicilicus scripulum, remainder 1/5 scripulum
+      Step 2    2/5 × 10 = 4
+                IV
+      Step 3    4 ÷ 6 = 2/3
+      Exactly   bes
+
+      Author    semis = 1/2
+                1/6 (sextans) below the exact result
+      Compare   At every step             The author is  Result
+                truncate to scripulum     47/288 below   septunx semuncia duella scripula III
+                round to scripulum        1/6 below      bes
+                truncate to uncia         the same       semis
+                round to uncia            1/6 below      bes
+                truncate to whole number  1/2 above      nihil
+                round to whole number     1/2 above      nihil
+      Verdict   Explained by 2 roundings:
+      Step 1    2 ÷ 5 = 2/5
+                truncate to uncia: 1/3, dropping 1/15 (semuncia sicilicus scripulum + 1/5 scripulum)
+      Step 2    1/3 × 10 = 3 1/3
+      Step 3    3 1/3 ÷ 6 = 5/9
+                truncate to uncia: 1/2, dropping 1/18 (semuncia sextula)
+      Giving    1/2, which is the author's figure
+    """
+  expect run_once("calc 'II / V * X / VI' --author semis") == printout(expected)
+
+  sheet = "a = I\nauthor: II\na / V * X / VI\nauthor: semis\n"
+  working = expected.cut_text("Explained").1 else panic("it has a verdict")
+  expect run_once("handout - --follow", input: sheet).stdout.contains("Follows{working}")
 }

@@ -1,3 +1,6 @@
+import server/scenarios { CommandResult, run_command, write_file }
+import ./main { refusal, run_once, with_tool }
+
 fn complaints(text: Str) -> List<Text> {
   _ = parse(text) catch e {
     return e.list.map(problem => "{problem.line}: {problem.message}")
@@ -75,4 +78,20 @@ test "the smallest part has to divide the others" {
 test "a comment doesn't hide the next line, however its own ends" {
   line_break = each(problems.line_endings)
   expect parse("1/2 | a | b  # a half{line_break}1/4 | c | d").whole_size == 4
+}
+
+test "the vocabulary can be printed, edited and used" with scenarios {
+  with_tool(() => {
+    edited = run_command("vocabulary").stdout + "1/1728 | siliqua | siliquae\n"
+    write_file("words", edited)
+    expect run_command("calc 'scripulum / II'").stdout.ends_with("nihil, remainder 1/2 scripulum\n")
+    expect run_command("--vocabulary words calc 'scripulum / II'").stdout
+      .ends_with("  siliquae III\n")
+    expect run_command("vocabulary --vocabulary words") == CommandResult { stdout: edited }
+  })
+}
+
+test "a faulty vocabulary is reported under its own name" with scenarios {
+  expect run_once("--vocabulary words calc I", [("words", "1/2 | a | b\n1/4 | a | c\n")])
+    == refusal(`words:2: "a" already has another meaning`)
 }
