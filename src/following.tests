@@ -1,7 +1,7 @@
 // What --follow adds to each figure of a handout. The lines that end it are in summary.tests.
 import server/scenarios
 import ./handout { text_of }
-import ./main { printout, run_once }
+import ./main { printout, refusal, run_once }
 
 pub fn followed(sheet: Str, work_limit: Int = 100_000) -> Text {
   text_of(sheet, work_limit, should_follow: true)
@@ -342,4 +342,98 @@ test "a figure for b says nothing about a" with scenarios {
       Habit     none fits
     """
   expect run_once("handout sheet.txt --follow", [("sheet.txt", "{sheet}\n")]) == printout(expected)
+}
+
+test "a figure is carried once under its own name, and a repeated unit repeats its rows"
+    with scenarios {
+  sheet = """
+    round to: I, I
+    a = VII / II
+    author: III
+    b = (a)
+    b * II
+    author: VI
+    b + a
+    author: VIII
+    """
+  expected = """
+    a = VII / II
+      Given     VII = 7
+      Given     II = 2
+      Step 1    7 ÷ 2 = 3 1/2
+      Exactly   III semis
+
+      Author    III = 3
+                1/2 (semis) below the exact result
+      Compare   At every step             The author is  Result
+                truncate to whole number  the same       III
+                round to whole number     1 below        IV
+                truncate to whole number  the same       III
+                round to whole number     1 below        IV
+      Verdict   Explained by 1 rounding:
+      Step 1    7 ÷ 2 = 3 1/2
+                truncate to whole number: 3, dropping 1/2 (semis)
+      Giving    3, which is the author's figure
+
+    b = (a)
+      Exactly   III semis
+
+    b * II
+      Given     II = 2
+      Step 2    3 1/2 × 2 = 7
+      Exactly   VII
+
+      Author    VI = 6
+                1 (I) below the exact result
+      Compare   At every step             The author is  Result
+                truncate to whole number  the same       VI
+                round to whole number     2 below        VIII
+                truncate to whole number  the same       VI
+                round to whole number     2 below        VIII
+      Verdict   Explained by 1 rounding:
+      Step 1    7 ÷ 2 = 3 1/2
+                truncate to whole number: 3, dropping 1/2 (semis)
+      Step 2    3 × 2 = 6
+      Giving    6, which is the author's figure
+      Carried   a = 3, from figure 1
+      Leads to  VI
+      Then      Follows with no rounding:
+      Step 2    3 × 2 = 6
+      Giving    6, which is the author's figure
+
+    b + a
+      Step 3    3 1/2 + 3 1/2 = 7
+      Exactly   VII
+
+      Author    VIII = 8
+                1 (I) above the exact result
+      Compare   At every step             The author is  Result
+                truncate to whole number  2 above        VI
+                round to whole number     the same       VIII
+                truncate to whole number  2 above        VI
+                round to whole number     the same       VIII
+      Verdict   Explained by 1 rounding:
+      Step 1    7 ÷ 2 = 3 1/2
+                round to whole number: 4, adding 1/2 (semis)
+      Step 3    4 + 4 = 8
+      Giving    8, which is the author's figure
+      Carried   a = 3, from figure 1
+      Leads to  VI
+      Then      Does not follow.
+
+    Summary
+      1. a: Explained
+      2. b * II: Explained; follows
+      3. b + a: Explained; does not follow
+      Habit     truncate to whole number fits 2 of 3; figures missed: 3
+      Habit     truncate to whole number fits 2 of 3; figures missed: 3
+    """
+  expect run_once("handout sheet.txt --follow", [("sheet.txt", "{sheet}\n")]) == printout(expected)
+}
+
+test "a division by zero in the exact working is a mistake, though a carried figure avoids it"
+    with scenarios {
+  sheet = "a = I + I - II\nauthor: I\n\nX / a\nauthor: X\n"
+  expect run_once("handout sheet.txt --follow", [("sheet.txt", sheet)])
+    == refusal("sheet.txt:4: this divides by zero")
 }

@@ -1,4 +1,6 @@
+import server/scenarios
 import ./vocabulary
+import ./main { printout, run_once }
 
 pub fn text_of(sheet: Str, work_limit: Int = 100_000, should_follow: Bool = false) -> Text {
   latin = vocabulary.standard()
@@ -88,4 +90,51 @@ test "a search that was cut short says so" {
       Verdict   Undecided: the search stopped among sequences of 1 rounding.
                 A larger --effort, or fewer units to round to, may settle it.
     """)
+}
+
+test "a negative result is rounded away from zero, and words are shown as they were typed"
+    with scenarios {
+  sheet = """
+    title: Debt #1
+    note: one
+    note: two
+    round to: I  # only wholes
+    säde = I SĒMIS - IIII
+    X + säde * III
+    author: I
+    """
+  expected = """
+    Debt #1
+    =======
+
+    one
+    two
+
+    säde = I SĒMIS - IIII
+      Given     I SĒMIS = 1 1/2
+      Given     IIII = 4
+      Step 1    1 1/2 − 4 = -2 1/2
+      Exactly   minus (II semis)
+
+    X + säde * III
+      Given     X = 10
+      Given     III = 3
+      Step 2    (-2 1/2) × 3 = -7 1/2
+                minus (VII semis)
+      Step 3    10 + (-7 1/2) = 2 1/2
+      Exactly   II semis
+
+      Author    I = 1
+                1 1/2 (I semis) below the exact result
+      Compare   At every step             The author is  Result
+                truncate to whole number  3 below        IV
+                round to whole number     the same       I
+      Verdict   Explained by 1 rounding:
+      Step 1    1 1/2 − 4 = -2 1/2
+                round to whole number: -3, adding 1/2 (semis)
+      Step 2    (-3) × 3 = -9
+      Step 3    10 + (-9) = 1
+      Giving    1, which is the author's figure
+    """
+  expect run_once("handout -", input: "{sheet}\n") == printout(expected)
 }

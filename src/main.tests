@@ -411,3 +411,11 @@ test "a reading that would be refused too isn't offered" with scenarios {
   expect run_once("calc '100 / 5 unciae 3 scripula'")
     == refusal(`"100/5 unciae 3 scripula" has two readings: write 100 / (5 unciae 3 scripula)`)
 }
+
+test "a fault is given along with the two readings of milia" with scenarios {
+  expect run_once("calc 'IV milia III unciae semis'") == refusal(
+    `"IV milia III unciae semis" has two readings, since "milia" may belong to the whole number `
+      + `or the count, so put the count after the plural; also, "semis" can't come after "unciae", `
+      + "since parts go from largest to smallest, once each"
+  )
+}

@@ -103,3 +103,56 @@ test "a tie goes to the later second step, and not to the first step's unit" wit
   working = expected.cut_text("Explained").1 else panic("it has a verdict")
   expect run_once("handout - --follow", input: sheet).stdout.contains("Follows{working}")
 }
+
+test "a small --effort leaves a figure undecided" with scenarios {
+  expected = """
+    X / VII * III
+      Given     X = 10
+      Given     VII = 7
+      Given     III = 3
+      Step 1    10 ÷ 7 = 1 3/7
+                I quincunx scripula III, remainder 3/7 scripulum
+      Step 2    1 3/7 × 3 = 4 2/7
+      Exactly   IV quadrans duella scripula II, remainder 2/7 scripulum
+
+      Author    C = 100
+                95 5/7 (XCV bes semuncia scripulum + 5/7 scripulum) above the exact result
+      Compare   At every step             The author is  Result
+                truncate to whole number  97 above       III
+                round to whole number     97 above       III
+      Verdict   Undecided: the search stopped among sequences of 1 rounding.
+                A larger --effort, or fewer units to round to, may settle it.
+    """
+  expect run_once("calc 'X / VII * III' --author C --round-to I --effort 2") == printout(expected)
+}
+
+test "a steady habit explains a figure that a small --effort doesn't reach" with scenarios {
+  expected = """
+    X / VII * XI / III
+      Given     X = 10
+      Given     VII = 7
+      Given     XI = 11
+      Given     III = 3
+      Step 1    10 ÷ 7 = 1 3/7
+                I quincunx scripula III, remainder 3/7 scripulum
+      Step 2    1 3/7 × 11 = 15 5/7
+                XV bes semuncia scripulum, remainder 5/7 scripulum
+      Step 3    15 5/7 ÷ 3 = 5 5/21
+      Exactly   V sextans semuncia duella, remainder 4/7 scripulum
+
+      Author    III = 3
+                2 5/21 (II sextans semuncia duella + 4/7 scripulum) below the exact result
+      Compare   At every step             The author is  Result
+                truncate to whole number  the same       III
+                round to whole number     1 below        IV
+      Verdict   Explained by 2 roundings:
+      Step 1    10 ÷ 7 = 1 3/7
+                truncate to whole number: 1, dropping 3/7 (quincunx scripula III + 3/7 scripulum)
+      Step 2    1 × 11 = 11
+      Step 3    11 ÷ 3 = 3 2/3
+                truncate to whole number: 3, dropping 2/3 (bes)
+      Giving    3, which is the author's figure
+    """
+  expect run_once("calc 'X / VII * XI / III' --author III --round-to I --effort 3")
+    == printout(expected)
+}

@@ -94,4 +94,14 @@ test "the vocabulary can be printed, edited and used" with scenarios {
 test "a faulty vocabulary is reported under its own name" with scenarios {
   expect run_once("--vocabulary words calc I", [("words", "1/2 | a | b\n1/4 | a | c\n")])
     == refusal(`words:2: "a" already has another meaning`)
+
+  halves = "1/2 | semis | semisses\n1/4 | semis | quadrantes\n"
+  expect run_once("calc I --vocabulary bad.words", [("bad.words", halves)])
+    == refusal(`bad.words:2: "semis" already has another meaning`)
+}
+
+test "an edited vocabulary is printed as it was written" with scenarios {
+  words = "# twelfths only\n2/24 | unssi | unssia\n"
+  expect run_once("vocabulary --vocabulary small.words", [("small.words", words)])
+    == CommandResult { stdout: words }
 }

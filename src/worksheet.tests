@@ -103,6 +103,11 @@ test "a label that's given = for its colon is refused, in any mixture of cases" 
   }
 }
 
+test "a figure doesn't make a refused name known" {
+  expect complaints("note = I\nauthor: II\nnote * II")
+    == ["1: \"note\" can't name a result (did you mean \"note:\"?)", "3: unknown word \"note\""]
+}
+
 test "a name may contain a label" {
   expect complaints("authors = I\nsubtitle = authors\nNote_1 = subtitle") == []
 }
