@@ -5,7 +5,7 @@ const latin = vocabulary.standard()
 fn parsed(text: Str) -> Formula {
   var names = Map<Text, Operand>()
   names["side"] = :given(Fraction.of(12))
-  parse(tokens.identify(tokens.split(text), latin, names), latin, names, 0)
+  parse(tokens.of(text, latin, names), latin, names, 0)
 }
 
 fn working(text: Str) -> Text {

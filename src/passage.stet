@@ -32,7 +32,7 @@ pub type Passage {
 fn Passage.add_formula(edit self, name: Text?, text: Str, vocabulary: Vocabulary) {
   // The new steps are those of the whole text, and its name stands for their answer.
   claim if succeeds {
-    tokens.identify(tokens.split(text), vocabulary, old @names) returns words
+    tokens.of(text, vocabulary, old @names) returns words
       and @latest is some(latest)
       and formula.Source {
         words,
@@ -47,7 +47,7 @@ fn Passage.add_formula(edit self, name: Text?, text: Str, vocabulary: Vocabulary
       }
   }
 
-  words = tokens.identify(tokens.split(text), vocabulary, @names)
+  words = tokens.of(text, vocabulary, @names)
   parsed = formula.parse(words, vocabulary, @names, @steps.size)
   @steps.extend(parsed.steps)
   if name is some(new_name) { @names[new_name] = parsed.answer }

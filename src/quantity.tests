@@ -2,9 +2,7 @@ import ./naming
 import ./numeral
 import ./wording
 
-fn value_in(latin: Vocabulary, text: Str) -> Fraction {
-  parse(tokens.identify(tokens.split(text), latin, Map()), latin).value
-}
+fn value_in(latin: Vocabulary, text: Str) -> Fraction { parse(tokens.of(text, latin), latin).value }
 
 fn value(text: Str) -> Text { "{value_in(vocabulary.standard(), text)}" }
 

@@ -56,7 +56,7 @@ spec fn words_in(characters: [Char]) -> List<List<Char>> {
   }
 }
 
-pub fn split(line: Str) -> List<Text> {
+fn split(line: Str) -> List<Text> {
   claim result.map(word => word.chars.remaining()) == words_in(unicode.nfc(line).char_list())
 
   characters = unicode.nfc(line).char_list()
@@ -83,8 +83,7 @@ fn kind_of(word: Str, vocabulary: Vocabulary, names: Map<Text, Operand>) -> Kind
   if names.has(word) { :name } else { none }
 }
 
-// `names` has the names that earlier lines gave to their results.
-pub fn identify(words: [Text], vocabulary: Vocabulary, names: Map<Text, Operand>) -> List<Token> {
+fn identify(words: [Text], vocabulary: Vocabulary, names: Map<Text, Operand>) -> List<Token> {
   spec unknown_words = words.filter(word => kind_of(word, vocabulary, names) is none)
 
   // Either every word becomes a token, or else every unknown word is reported.
@@ -105,4 +104,22 @@ pub fn identify(words: [Text], vocabulary: Vocabulary, names: Map<Text, Operand>
 
   if not unknown.is_empty() { fail UnknownWords { words: unknown } }
   found
+}
+
+// The words of a text, each with its meaning. `names` has those that earlier lines gave to their
+// results.
+pub fn of(text: Str, vocabulary: Vocabulary, names: Map<Text, Operand> = Map()) -> List<Token> {
+  identify(split(text), vocabulary, names)
+}
+
+pub fn describe_unknown(word: Str) -> Text {
+  hint = if numeral.looks_like_numeral(word) {
+    " (it isn't a well-formed numeral)"
+  } else if numeral.parse(word.upper_ascii()) is not none {
+    " (numerals are written in capitals)"
+  } else {
+    ""
+  }
+
+  "unknown word \"{word}\"{hint}"
 }

@@ -1,7 +1,7 @@
 fn kinds(line: Str) -> List<Kind> {
   var names = Map<Text, Operand>()
   names["säde"] = :step(0)
-  identify(split(line), lexicon.standard(), names).map(token => token.kind)
+  of(line, lexicon.standard(), names).map(token => token.kind)
 }
 
 test "signs need no spaces around them" {

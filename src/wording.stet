@@ -1,9 +1,8 @@
 // Which of a vocabulary's parts values are written in.
 import unicode
 import ./problems { Mistake }
-import ./tokens { Token, UnknownWords }
+import ./tokens { Token, UnknownWords, describe_unknown }
 import ./vocabulary { Part, Vocabulary }
-import ./worksheet { describe_unknown }
 
 // `parts` keeps the vocabulary's order, from the largest to the smallest.
 pub type Wording { pub readonly vocabulary: read Vocabulary, pub readonly parts: List<Part> }
@@ -26,15 +25,11 @@ pub fn of_sizes(sizes: [Int], vocabulary: Vocabulary) -> Wording {
 // Every mistake in a list of parts.
 pub data FaultyList { messages: List<Text> }
 
-fn tokens_in(entry: Str, vocabulary: Vocabulary) -> List<Token> {
-  tokens.identify(tokens.split(entry), vocabulary, Map())
-}
-
 // The size of the part that one entry of a list names.
 fn size_named(entry: Str, vocabulary: Vocabulary) -> Int {
-  claim succeeds == (tokens_in(entry, vocabulary) returns [Token { kind: :part(_), .. }])
+  claim succeeds == (tokens.of(entry, vocabulary) returns [Token { kind: :part(_), .. }])
 
-  match tokens_in(entry, vocabulary) {
+  match tokens.of(entry, vocabulary) {
     [Token { kind: :part(meaning), .. }] => meaning.size
     [] => fail Mistake { message: "--write-in has an empty entry" }
     else => fail Mistake {

@@ -3,11 +3,10 @@ import unicode
 import ./calculation { Calculation, DivisionByZero, Operand, Row, Step }
 import ./formula { Formula }
 import ./fraction { Fraction }
-import ./numeral
 import ./problems { Mistake, Problem, Problems }
 import ./quantity { Quantity }
 import ./rounding { Unit }
-import ./tokens { Token, UnknownWords }
+import ./tokens { Token, UnknownWords, describe_unknown }
 import ./verdict { judge }
 import ./vocabulary { Positive, Vocabulary }
 
@@ -97,9 +96,7 @@ type Reader {
 
 fn Reader.report(edit self, take message: Text) { @problems.push(Problem { line: @line, message }) }
 
-fn Reader.tokens_in(self, text: Str) -> List<Token> {
-  tokens.identify(tokens.split(text), @vocabulary, @names)
-}
+fn Reader.tokens_in(self, text: Str) -> List<Token> { tokens.of(text, @vocabulary, @names) }
 
 // Reads `text` with `parse`. If that can't be done, reports why and returns none.
 fn Reader.attempt<T: Owned>(
@@ -125,20 +122,8 @@ fn Reader.attempt<T: Owned>(
   }
 }
 
-pub fn describe_unknown(word: Str) -> Text {
-  hint = if numeral.looks_like_numeral(word) {
-    " (it isn't a well-formed numeral)"
-  } else if numeral.parse(word.upper_ascii()) is not none {
-    " (numerals are written in capitals)"
-  } else {
-    ""
-  }
-
-  "unknown word \"{word}\"{hint}"
-}
-
 spec fn was_all_read() -> Bool {
-  tokens.identify never failed and formula.parse never failed and quantity.parse never failed
+  tokens.of never failed and formula.parse never failed and quantity.parse never failed
 }
 
 spec fn Reader.has_more_problems(self, earlier: Reader) -> Bool {
