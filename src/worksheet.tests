@@ -1,7 +1,7 @@
 import ./naming
 import ./wording { Wording }
 
-fn sheet(text: Str) -> Worksheet { parse(text, vocabulary.standard()) }
+pub fn sheet(text: Str) -> Worksheet { parse(text, vocabulary.standard()) }
 
 fn complaints(text: Str) -> List<Text> {
   _ = sheet(text) catch e {
@@ -21,31 +21,6 @@ test "a title and notes are free text" {
   parsed = sheet("Title: Pipes: no. #5\nnote: digitos III = about three fingers")
   expect parsed.title == "Pipes: no. #5"
   expect parsed.items == [:note("digitos III = about three fingers")]
-}
-
-test "the units are the usual ones unless the worksheet names others" {
-  expect sheet("I").units.map(unit => "{unit.name} {unit.size}")
-    == ["scripulum 1/288", "uncia 1/12", "I 1"]
-  expect sheet("I\nround to: semis, C").units.map(unit => "{unit.name} {unit.size}")
-    == ["semis 1/2", "C 100"]
-  expect parse("I", vocabulary.parse("1/12 | a | b")).units.map(unit => unit.name) == ["a", "I"]
-  expect parse("I", vocabulary.parse("1/13 | a | b")).units.map(unit => unit.name) == ["a", "I"]
-}
-
-test "the usual units go by value, from the smallest up, and none comes twice" {
-  for (denominators, expected) in [
-    ("12 1728 2 288 576", "p1728 1/1728, p288 1/288, p12 1/12, I 1"),
-    ("288 576", "p576 1/576, p288 1/288, I 1"),
-    ("12 1728", "p1728 1/1728, p12 1/12, I 1"),
-    ("144 288", "p288 1/288, I 1"),
-    ("289 578", "p578 1/578, I 1"),
-  ] {
-    words = vocabulary.parse(denominators.words().map(n => "1/{n} | p{n} | pp{n}").join("\n"))
-    expect parse("I", words).units.map(unit => "{unit.name} {unit.size}").join(", ") == expected
-  }
-
-  misleading = vocabulary.parse("1/2 | uncia | a\n1/4 | scripulum | b\n1/576 | least | c")
-  expect parse("I", misleading).units.map(unit => unit.name) == ["least", "I"]
 }
 
 test "every unknown word on every line is reported, once" {
