@@ -2,11 +2,12 @@
 import cli
 import io
 import system
+import ./entry { Entry }
 import ./handout
 import ./problems { Problems }
 import ./vocabulary { Vocabulary }
 import ./wording { Wording }
-import ./worksheet { Entry }
+import ./worksheet
 
 // Works through calculations in Roman numerals and named twelfths.
 data Options {

@@ -1,6 +1,6 @@
 // Reads a worksheet: formulas, with the author's figures and the reader's notes between them.
-import unicode
 import ./calculation { DivisionByZero, Operand, Row, Step }
+import ./entry { Entry, entry_of, is_label }
 import ./formula { Formula }
 import ./fraction { Fraction }
 import ./problems { Mistake, Problem, Problems }
@@ -9,16 +9,6 @@ import ./rounding { Unit }
 import ./tokens { Token, UnknownWords, describe_unknown }
 import ./usual_units
 import ./vocabulary { Vocabulary }
-
-// One line of a worksheet, before its words have been read.
-pub type Entry =
-  | blank
-  | title(Text)
-  | note(Text)
-  | units(Text)
-  | figure(Text)
-  | formula(name: Text?, text: Text)
-  | unknown_label(Text)
 
 pub type Item =
   | note(Text)
@@ -36,49 +26,6 @@ pub type Worksheet {
   // The rows are the exact working of the steps.
   claim calculation.is_working_of(@steps, @rows)
   claim @rows.all(row => row.rounding is none and row.kept == row.exact)
-
-// Whether the text begins with this label, in either case, and then a colon.
-spec fn has_label(text: Str, label: Str) -> Bool {
-  text.cut(':') is (first, some(_)) and unicode.trim(first).lower_ascii() == label
-}
-
-pub fn entry_of(line: Str) -> Entry {
-  spec written = unicode.trim(line.cut('#').0)
-
-  // Unless its label is unknown, a line loses only its comment, its label or "=", and spaces.
-  claim match result {
-    :blank => written.is_empty()
-    :title(text) =>
-      has_label(written, "title") and line.cut(':').1 is some(rest) and text == unicode.trim(rest)
-    :note(text) =>
-      has_label(written, "note") and line.cut(':').1 is some(rest) and text == unicode.trim(rest)
-    :units(text) => has_label(written, "round to") and written.cut(':').1 == text
-    :figure(text) => has_label(written, "author") and written.cut(':').1 == text
-    :formula(none, text) => text == written
-    :formula(some(name), text) => written.cut('=') is (left, some(right))
-      and name == unicode.nfc(unicode.trim(left))
-      and text == unicode.trim(right)
-    :unknown_label(label) => written.cut(':') is (first, some(_)) and label == first
-  }
-
-  content = unicode.trim(problems.without_comment(line))
-  if content.is_empty() { return :blank }
-
-  if content.cut(':') is (label, some(rest)) {
-    // Free text may have a # of its own.
-    free_text = unicode.trim(line[line.find_or_end(':') + 1..])
-    return match unicode.trim(label).lower_ascii()[..] {
-      "title" => :title(free_text)
-      "note" => :note(free_text)
-      "round to" => :units(rest)
-      "author" => :figure(rest)
-      else => :unknown_label(label)
-    }
-  }
-
-  (name, some(text)) = content.cut('=') else return :formula(none, content)
-  :formula(unicode.nfc(unicode.trim(name)), unicode.trim(text))
-}
 
 type Reader {
   vocabulary: read Vocabulary,
@@ -188,9 +135,12 @@ fn Reader.add_formula(edit self, name: Text?, text: Str) {
 
 fn Reader.define(edit self, name: Str, answer: Operand) {
   vocabulary.check_spelling(name)
-  label = "{name.lower_ascii()}:"
-  if entry_of(label) is not :unknown_label(_) {
-    fail Mistake { message: "\"{name}\" can't name a result (did you mean \"{label}\"?)" }
+
+  // "author = I" is likely to be a slip for "author: I", and its figure would go unjudged.
+  if is_label(name) {
+    fail Mistake {
+      message: "\"{name}\" can't name a result (did you mean \"{name.lower_ascii()}:\"?)",
+    }
   }
 
   if @vocabulary.meaning(name) is not none {
