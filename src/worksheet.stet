@@ -81,24 +81,20 @@ spec fn Reader.reads_as(self, text: Str, value: Fraction) -> Bool {
   @tokens_in(text) returns words and quantity.reads_as(words, value, @vocabulary)
 }
 
-fn Reader.read_quantity(edit self, text: Str) -> Quantity? {
+// What a quantity outside a formula is for.
+type Role = figure | unit
+
+fn Reader.read_quantity(edit self, text: Str, role: Role) -> Quantity? {
   claim if result is some(found) {
     @reads_as(text, found.value) and @problems == old @problems
   } else {
     @has_more_problems(old self)
   }
 
-  @attempt(text, (reader, words) => quantity.parse(words, reader.vocabulary))
-}
-
-fn Reader.read_unit(edit self, text: Str) -> Quantity? {
-  claim if result is some(found) {
-    @reads_as(text, found.value) and @problems == old @problems
-  } else {
-    @has_more_problems(old self)
-  }
-
-  @attempt(text, (reader, words) => quantity.parse_unit(words, reader.vocabulary))
+  @attempt(text, (reader, words) => match role {
+    :figure => quantity.parse(words, reader.vocabulary)
+    :unit => quantity.parse_unit(words, reader.vocabulary)
+  })
 }
 
 fn Reader.add_formula(edit self, name: Text?, text: Str) {
@@ -161,7 +157,7 @@ fn Reader.add_figure(edit self, text: Str) {
       and @reads_as(text, added.value)
       and @latest == subject)
 
-  figure = @read_quantity(text) else return
+  figure = @read_quantity(text, :figure) else return
   answer = @latest else return @report("an author's figure needs a calculation above it")
   @items.push(:figure(figure, answer))
 }
@@ -184,7 +180,7 @@ fn Reader.set_units(edit self, list: Str) {
     invariant (old @problems).is_prefix_of(@problems)
     invariant @has_more_problems(old self) or (was_all_read() and @are_units(texts[..done], units))
 
-    size = @read_unit(text) else continue
+    size = @read_quantity(text, :unit) else continue
     if Unit.of(size.text, size.value) is some(unit) {
       units.push(unit)
     } else {
