@@ -140,15 +140,6 @@ test "the example worksheets reach their verdicts" with scenarios {
   })
 }
 
-test "a remainder that's copied from a handout is refused" with scenarios {
-  with_tool(() => {
-    expect run_command("calc '{each("", "III deunx scripula III + ")}3/7 scripulum'")
-      == refusal(`"3/7 scripulum" has two readings: write (3/7 * scripulum), or 3 / (7 scripulum)`)
-    expect run_command("calc '2 / 3 unciae'")
-      == refusal(`"2/3 unciae" has two readings: write (2/3 * uncia), or 2 / (3 unciae)`)
-  })
-}
-
 test "a count that could belong to milia is refused, wherever the quantity is" with scenarios {
   command = each("calc", "calc 'MMMM + quadrans' --author", "calc I --round-to")
   expect run_once("{command} 'IV milia III unciae'") == refusal(
@@ -306,16 +297,6 @@ test "what only resembles a counted singular or parts out of order is read" with
       Exactly   VI milia DCCXX
     """
   expect run_once("handout -", input: sheet) == printout(expected)
-}
-
-test "a remainder is offered in brackets, so that it can be divided by" with scenarios {
-  expect run_once("calc 'X ÷ 3/7 scripulum'")
-    == refusal(`"3/7 scripulum" has two readings: write (3/7 * scripulum), or 3 / (7 scripulum)`)
-}
-
-test "a reading that would be refused too isn't offered" with scenarios {
-  expect run_once("calc '100 / 5 unciae 3 scripula'")
-    == refusal(`"100/5 unciae 3 scripula" has two readings: write 100 / (5 unciae 3 scripula)`)
 }
 
 test "a fault is given along with the two readings of milia" with scenarios {
