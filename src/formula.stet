@@ -92,7 +92,7 @@ fn Parser.take_operand(edit self, vocabulary: Vocabulary, names: Map<Text, Opera
   start = @at
   while @at < @words.size and quantity.can_contain(@words[@at]) { @at += 1 }
   if @at == start { fail @expected("a quantity or a name") }
-  given = quantity.parse(@words[start..@at], vocabulary)
+  given = refusals.checked_quantity(@words[start..@at], vocabulary)
   @quantities.push(given)
   :given(given.value)
 }
@@ -131,7 +131,7 @@ pub fn parse(
     source.reads_as(result.steps, 0, words.size, result.answer, 0)
   }
 
-  claim if succeeds { quantity.parse never failed }
+  claim if succeeds { refusals.checked_quantity never failed }
   claim if succeeds { calculation.is_numbered(result.steps, earlier_steps) }
 
   refusals.check_formula(words, vocabulary)

@@ -54,18 +54,10 @@ pub spec fn reads_as(words: [Token], value: Fraction, vocabulary: Vocabulary) ->
     and come_to(words, size, vocabulary.whole_size)
 }
 
-// Whether each part that the words name is smaller than all of those before it, whatever its count.
-spec fn parts_descend(words: [Token]) -> Bool {
-  every later in 0..words.size {
-    every at in 0..later {
-      if words[at].kind is :part(first) and words[later].kind is :part(second) {
-        second.size < first.size
-      }
-    }
-  }
-}
-
 pub fn can_contain(token: Token) -> Bool { token.kind is :number(_) | :thousands | :part(_) }
+
+// Whether this number belongs to a "milia" that comes straight before it.
+pub fn can_follow_thousands(number: Integer) -> Bool { number.compare(Integer.from_int(1000)) < 0 }
 
 // Reads the number at `at`, if there is one, as in "XII" or "XXVIII milia DCCC".
 fn take_number(words: [Token], edit at: Int) -> Integer? {
@@ -79,7 +71,7 @@ fn take_number(words: [Token], edit at: Int) -> Integer? {
   at += 1
 
   thousands = first.mul_int(1000)
-  if words.get(at)?.kind is some(:number(rest)) and rest.compare(Integer.from_int(1000)) < 0 {
+  if words.get(at)?.kind is some(:number(rest)) and can_follow_thousands(rest) {
     at += 1
     return thousands.add(rest)
   }
@@ -87,20 +79,13 @@ fn take_number(words: [Token], edit at: Int) -> Integer? {
   thousands
 }
 
-fn plural_at(words: [Token], at: Int) -> Bool {
+pub fn plural_at(words: [Token], at: Int) -> Bool {
   words.get(at)?.kind is some(:part(Meaning { is_plural: true, .. }))
-}
-
-// Whether the number one is at `at`, and then a singular, which it would seem to count.
-fn one_and_singular_at(words: [Token], at: Int) -> Bool {
-  words.get(at)?.kind is some(:number(n))
-    and n.to_int() == 1
-    and words.get(at + 1)?.kind is some(:part(Meaning { is_plural: false, .. }))
 }
 
 // Latin puts a count on either side of its noun. If one quantity keeps to one side, then its last
 // plural shows which.
-fn counts_come_first(words: [Token]) -> Bool {
+pub fn counts_come_first(words: [Token]) -> Bool {
   last = words.find_last_where(word => word.kind is :part(Meaning { is_plural: true, .. }))
     else return false
   words.get(last + 1)?.kind is not some(:number(_))
@@ -151,45 +136,10 @@ fn misplaced(word: Token) -> Mistake {
   Mistake { message: "\"{word.text}\" {reason}" }
 }
 
-// By the grammar, "V unciae I scripulum" would be V, and "unciae I", and a scripulum.
-fn refuse_counted_singulars(words: [Token]) {
-  for at, word in words {
-    if plural_at(words, at - 1) and one_and_singular_at(words, at) {
-      fail Mistake {
-        message: "\"{word.text}\" can't stand between \"{words[at - 1].text}\" and "
-          + "\"{words[at + 1].text}\", since a singular takes no count",
-      }
-    }
-  }
-}
-
-// Adding up "scripula III S" would miss its meaning, which may be three and a half scripula.
-fn refuse_disorder(words: [Token]) {
-  claim succeeds == parts_descend(words)
-
-  var previous: (Str, Int)? = none
-  for at, word in words {
-    invariant if previous is some((_, size)) {
-      any earlier in 0..at { words[earlier].kind is :part(named) and named.size == size }
-    }
-
-    :part(part) = word.kind else continue
-    if previous is some((text, size)) and part.size >= size {
-      fail Mistake {
-        message: "\"{word.text}\" can't come after \"{text}\", "
-          + "since parts go from largest to smallest, once each",
-      }
-    }
-
-    previous = (word.text, part.size)
-  }
-}
-
 fn add_up(words: [Token], vocabulary: Vocabulary) -> Fraction {
-  claim if succeeds { reads_as(words, result, vocabulary) and parts_descend(words) }
+  claim if succeeds { reads_as(words, result, vocabulary) }
 
   if words.is_empty() { fail Mistake { message: "expected a quantity" } }
-  refuse_counted_singulars(words)
   is_count_first = counts_come_first(words)
 
   var at = 0, value = Fraction.of(0)
@@ -215,65 +165,13 @@ fn add_up(words: [Token], vocabulary: Vocabulary) -> Fraction {
     spec size += part_size
   }
 
-  refuse_disorder(words)
   value
 }
 
-fn can_add_up(words: [Token], vocabulary: Vocabulary) -> Bool {
-  _ = add_up(words, vocabulary) catch Mistake(_) { return false }
-  true
-}
-
-// The words have to be just parts, with each count before its plural.
-fn with_counts_after(words: [Token]) -> List<Token> {
-  var moved = List<Token>(), count_start = 0
-  for at, word in words {
-    if word.kind is not :part(_) { continue }
-    moved.push(word)
-    moved.extend(words[count_start..at])
-    count_start = at + 1
-  }
-
-  moved
-}
-
-// "IV milia III unciae" may be 4,000 and three unciae, or 4,003 unciae.
-fn refuse_two_readings(words: [Token], vocabulary: Vocabulary) {
-  var number_end = 0
-  _ = take_number(words, edit number_end)
-  if not (number_end == 3 and plural_at(words, number_end) and counts_come_first(words)) { return }
-
-  advice = "\"{tokens.join(words)}\" has two readings, since \"milia\" may belong "
-    + "to the whole number or the count, so put the count after the plural"
-
-  // Moving the counts of a faulty quantity could turn it into a different one.
-  _ = add_up(words, vocabulary) catch e { fail Mistake { message: "{advice}; also, {e.message}" } }
-
-  forms = [words[..2] + with_counts_after(words[2..]), with_counts_after(words)]
-    .filter(form => can_add_up(form, vocabulary))
-    .map(form => tokens.join(form))
-  fail Mistake {
-    message: if forms.is_empty() { advice } else { "{advice}: {forms.join(", or ")}" },
-  }
-}
-
+// This is only the grammar. What a member wrote is read through refusals.stet.
 pub fn parse(words: [Token], vocabulary: Vocabulary) -> Quantity {
   claim if succeeds { reads_as(words, result.value, vocabulary) }
-  claim if succeeds { parts_descend(words) }
   claim if succeeds { result.text == words.map(word => word.text).join(" ") }
 
-  refuse_two_readings(words, vocabulary)
   Quantity { text: tokens.join(words), value: add_up(words, vocabulary) }
-}
-
-// As a unit, "I uncia" is likelier to mean one uncia than 1 1/12.
-pub fn parse_unit(words: [Token], vocabulary: Vocabulary) -> Quantity {
-  if one_and_singular_at(words, 0) {
-    fail Mistake {
-      message: "a unit can't begin with \"{words[0].text} {words[1].text}\", "
-        + "since a singular takes no count",
-    }
-  }
-
-  parse(words, vocabulary)
 }

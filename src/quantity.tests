@@ -1,8 +1,11 @@
 import ./naming
 import ./numeral
+import ./refusals
 import ./wording
 
-fn value_in(latin: Vocabulary, text: Str) -> Fraction { parse(tokens.of(text, latin), latin).value }
+fn value_in(latin: Vocabulary, text: Str) -> Fraction {
+  refusals.checked_quantity(tokens.of(text, latin), latin).value
+}
 
 fn value(text: Str) -> Text { "{value_in(vocabulary.standard(), text)}" }
 

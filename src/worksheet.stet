@@ -5,6 +5,7 @@ import ./formula { Formula }
 import ./fraction { Fraction }
 import ./problems { Mistake, Problem, Problems }
 import ./quantity { Quantity }
+import ./refusals
 import ./rounding { Unit }
 import ./tokens { Token, UnknownWords, describe_unknown }
 import ./usual_units
@@ -70,7 +71,7 @@ fn Reader.attempt<T: Owned>(
 }
 
 spec fn was_all_read() -> Bool {
-  tokens.of never failed and formula.parse never failed and quantity.parse never failed
+  tokens.of never failed and formula.parse never failed and refusals.checked_quantity never failed
 }
 
 spec fn Reader.has_more_problems(self, earlier: Reader) -> Bool {
@@ -92,8 +93,8 @@ fn Reader.read_quantity(edit self, text: Str, role: Role) -> Quantity? {
   }
 
   @attempt(text, (reader, words) => match role {
-    :figure => quantity.parse(words, reader.vocabulary)
-    :unit => quantity.parse_unit(words, reader.vocabulary)
+    :figure => refusals.checked_quantity(words, reader.vocabulary)
+    :unit => refusals.checked_unit(words, reader.vocabulary)
   })
 }
 
