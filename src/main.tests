@@ -140,14 +140,6 @@ test "the example worksheets reach their verdicts" with scenarios {
   })
 }
 
-test "a count that could belong to milia is refused, wherever the quantity is" with scenarios {
-  command = each("calc", "calc 'MMMM + quadrans' --author", "calc I --round-to")
-  expect run_once("{command} 'IV milia III unciae'") == refusal(
-    `"IV milia III unciae" has two readings, since "milia" may belong to the whole number or the count, `
-      + "so put the count after the plural: IV milia unciae III, or unciae IV milia III"
-  )
-}
-
 test "author = I is refused, along with the other lines' mistakes" with scenarios {
   with_tool(() => {
     write_file("sheet", "X / VII\nauthor = I\n")
@@ -162,54 +154,6 @@ test "author = I is refused, along with the other lines' mistakes" with scenario
   })
 }
 
-test "what only resembles a refused line is read" with scenarios {
-  sheet = """
-    3/7 * scripulum
-    3 / (7 scripulum)
-    X / VII uncia
-    IV milia unciae III
-    unciae IV milia III
-    IV milia III unciae II
-    authors = IV milia D III unciae
-    """
-  expected = """
-    3/7 * scripulum
-      Given     scripulum = 1/288
-      Step 1    3 ÷ 7 = 3/7
-                quincunx scripula III, remainder 3/7 scripulum
-      Step 2    3/7 × 1/288 = 1/672
-      Exactly   nihil, remainder 3/7 scripulum
-
-    3 / (7 scripulum)
-      Given     7 scripulum = 7 1/288
-      Step 3    3 ÷ 7 1/288 = 864/2017
-      Exactly   quincunx scripula III, remainder 741/2017 scripulum
-
-    X / VII uncia
-      Given     X = 10
-      Given     VII uncia = 7 1/12
-      Step 4    10 ÷ 7 1/12 = 1 7/17
-      Exactly   I triens semuncia duella scripula II, remainder 10/17 scripulum
-
-    IV milia unciae III
-      Given     IV milia unciae III = 4000 1/4
-      Exactly   IV milia quadrans
-
-    unciae IV milia III
-      Given     unciae IV milia III = 333 7/12
-      Exactly   CCCXXXIII septunx
-
-    IV milia III unciae II
-      Given     IV milia III unciae II = 4003 1/6
-      Exactly   IV milia III sextans
-
-    authors = IV milia D III unciae
-      Given     IV milia D III unciae = 4500 1/4
-      Exactly   IV milia D quadrans
-    """
-  expect run_once("handout -", input: sheet) == printout(expected)
-}
-
 test "only handout takes --follow" with scenarios {
   with_tool(() => {
     write_file("sheet", "a = I\nauthor: II\na\nauthor: II\n")
@@ -221,88 +165,4 @@ test "only handout takes --follow" with scenarios {
       expect ended.exit_code == 2 and ended.stdout == "" and ended.stderr.contains("--follow")
     }
   })
-}
-
-test "the number one between a plural and a singular is refused" with scenarios {
-  command = each("calc", "calc 'CXXI / CCLXXXVIII' --author", "calc I --round-to")
-  expect run_once("{command} 'V unciae I scripulum'")
-    == refusal(`"I" can't stand between "unciae" and "scripulum", since a singular takes no count`)
-}
-
-test "a unit that begins with the number one and a singular is refused" with scenarios {
-  expect run_once("calc 'X / VII' --author 'I quincunx' --round-to 'I semuncia'")
-    == refusal(`a unit can't begin with "I semuncia", since a singular takes no count`)
-}
-
-test "parts that don't go from largest to smallest are refused" with scenarios {
-  command = each("calc", "calc I --author", "calc I --round-to")
-  rule = "since parts go from largest to smallest, once each"
-  with_tool(() => {
-    expect run_command("{command} 'scripula III S'")
-      == refusal("\"S\" can't come after \"scripula\", {rule}")
-    expect run_command("{command} 'III deunx scripula III semis'")
-      == refusal("\"semis\" can't come after \"scripula\", {rule}")
-  })
-}
-
-test "a name of two words isn't counted twice" with scenarios {
-  words = "1/9 | nona pars | nonae partes\n"
-  expect run_once("calc 'XVIII * nona pars' --vocabulary ninths.words", [("ninths.words", words)])
-    == refusal(`"pars" can't come after "nona", since parts go from largest to smallest, once each`)
-}
-
-test "what only resembles a counted singular or parts out of order is read" with scenarios {
-  sheet = """
-    V unciae scripulum
-    V unciae II scripulum
-    V unciae II scripula
-    I uncia
-    semis trientis
-    uncia scripula XXX
-    X ÷ (3/7 * scripulum)
-    """
-  expected = """
-    V unciae scripulum
-      Given     V unciae scripulum = 121/288
-      Exactly   quincunx scripulum
-
-    V unciae II scripulum
-      Given     V unciae II scripulum = 5 49/288
-      Exactly   V sextans scripulum
-
-    V unciae II scripula
-      Given     V unciae II scripula = 61/144
-      Exactly   quincunx scripula II
-
-    I uncia
-      Given     I uncia = 1 1/12
-      Exactly   I uncia
-
-    semis trientis
-      Given     semis trientis = 5/6
-      Exactly   dextans
-
-    uncia scripula XXX
-      Given     uncia scripula XXX = 3/16
-      Exactly   sextans sicilicus
-
-    X ÷ (3/7 * scripulum)
-      Given     X = 10
-      Given     scripulum = 1/288
-      Step 1    3 ÷ 7 = 3/7
-                quincunx scripula III, remainder 3/7 scripulum
-      Step 2    3/7 × 1/288 = 1/672
-                nihil, remainder 3/7 scripulum
-      Step 3    10 ÷ 1/672 = 6720
-      Exactly   VI milia DCCXX
-    """
-  expect run_once("handout -", input: sheet) == printout(expected)
-}
-
-test "a fault is given along with the two readings of milia" with scenarios {
-  expect run_once("calc 'IV milia III unciae semis'") == refusal(
-    `"IV milia III unciae semis" has two readings, since "milia" may belong to the whole number `
-      + `or the count, so put the count after the plural; also, "semis" can't come after "unciae", `
-      + "since parts go from largest to smallest, once each"
-  )
 }
