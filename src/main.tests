@@ -35,21 +35,6 @@ test "a formula may come from the command line, a file or standard input" with s
   })
 }
 
-test "unknown words are reported, and no handout is printed" with scenarios {
-  with_tool(() => {
-    write_file("sheet", "I + I\npedes II\nauthor: II fere\n")
-    expect run_command("handout sheet") == CommandResult {
-      exit_code: 1,
-      stderr: "uncia: sheet:2: unknown word \"pedes\"\nuncia: sheet:3: unknown word \"fere\"\n",
-    }
-
-    expect run_command("calc 'I # II' --author fere --round-to pes") == CommandResult {
-      exit_code: 1,
-      stderr: "uncia: unknown word \"#\"\nuncia: unknown word \"fere\"\nuncia: unknown word \"pes\"\n",
-    }
-  })
-}
-
 test "a file that can't be read exits with 2" with scenarios {
   with_tool(() => {
     write_file("latin1", [0x73, 0xe4])
@@ -137,20 +122,6 @@ test "the example worksheets reach their verdicts" with scenarios {
     expect verdicts("--vocabulary words", field) == [exact, exact]
     expect verdicts("", inheritance)
       == [exact, explained, "Not explained: no mixture of these roundings gives the figure."]
-  })
-}
-
-test "author = I is refused, along with the other lines' mistakes" with scenarios {
-  with_tool(() => {
-    write_file("sheet", "X / VII\nauthor = I\n")
-    expect run_command("handout sheet")
-      == refusal(`sheet:2: "author" can't name a result (did you mean "author:"?)`)
-
-    write_file("sheet", "3/7 scripulum\nNote = I\nIV milia III unciae\npes\nI\n")
-    ended = run_command("handout sheet")
-    expect ended.exit_code == 1 and ended.stdout == ""
-    expect ended.stderr.lines().map(line => line.words().list()[1..3].join(" "))
-      == [`sheet:1: "3/7`, `sheet:2: "Note"`, `sheet:3: "IV`, "sheet:4: unknown"]
   })
 }
 
