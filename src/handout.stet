@@ -9,8 +9,8 @@ import ./naming
 import ./passage { Figure, Passage }
 import ./quantity { Quantity }
 import ./rounding { Rounding }
-import ./summary { Carrying, Finding, VerdictKind }
-import ./verdict
+import ./summary { Carrying, Finding }
+import ./verdict { VerdictKind }
 import ./wording { Wording }
 import ./worksheet { Worksheet }
 
@@ -147,7 +147,7 @@ fn Page.add_figure(edit self, figure: Quantity, answer: Operand) -> VerdictKind 
 
   outcome = verdict.judge(task, figure.value, @sheet.units, @work_limit)
   match outcome {
-    :exact => @labeled("Verdict", "Exact: nothing was dropped.")
+    :exact(_) => @labeled("Verdict", "Exact: nothing was dropped.")
     :explained(working) => @add_explanation(working, task.answer)
     :not_explained if task.steps.is_empty() =>
       @labeled("Verdict", "Not explained: there is no step to round.")
@@ -156,7 +156,7 @@ fn Page.add_figure(edit self, figure: Quantity, answer: Operand) -> VerdictKind 
     :undecided(untried_from) => @add_undecided("Verdict", untried_from)
   }
 
-  summary.verdict_kind(outcome)
+  outcome.kind()
 }
 
 fn Page.unrounded_result(self, task: Calculation) -> Text {
@@ -170,7 +170,7 @@ fn Page.unrounded_result(self, task: Calculation) -> Text {
 // Says whether a figure follows from those that it carries, if there are any.
 fn Page.add_following(edit self, figure: Figure, followed: Passage) -> Carrying? {
   // What's judged is this figure, by its remaining steps, with the same units and all the effort.
-  claim before verdict.follow(judged, value, units, work_limit) {
+  claim before verdict.judge(judged, value, units, work_limit) {
     judged.is_picked_from(figure.answer, followed.steps)
       and value == figure.value
       and units == old @sheet.units
@@ -179,7 +179,9 @@ fn Page.add_following(edit self, figure: Figure, followed: Passage) -> Carrying?
 
   // The only working that's shown is the one that the figure follows by.
   claim before Page.add_working(_, shown, _) {
-    last verdict.follow returned :follows(found) and shown == found
+    last verdict.judge returned judged
+      and judged is :exact(found) | :explained(found)
+      and shown == found
   }
 
   task = followed.leading_to(figure)
@@ -192,19 +194,32 @@ fn Page.add_following(edit self, figure: Figure, followed: Passage) -> Carrying?
   }
 
   @labeled("Leads to", @unrounded_result(task))
-  outcome = verdict.follow(task, figure.value, @sheet.units, @work_limit)
+  outcome = verdict.judge(task, figure.value, @sheet.units, @work_limit)
   match outcome {
-    :follows(working) => {
+    :exact(working) | :explained(working) => {
       count = roundings_in(working)
       how = if count == 0 { "with no rounding" } else { "by {roundings_text(count)}" }
       @labeled("Then", "Follows {how}:")
       @add_working(working, task.answer)
     }
-    :does_not_follow => @labeled("Then", "Does not follow.")
+    :not_explained => @labeled("Then", "Does not follow.")
     :undecided(untried_from) => @add_undecided("Then", untried_from)
   }
 
-  Carrying { figures: carried, outcome: summary.following_kind(outcome) }
+  Carrying { figures: carried, verdict: outcome.kind() }
+}
+
+table verdict_words(kind: VerdictKind) -> Str {
+  :exact         => "Exact"
+  :explained     => "Explained"
+  :not_explained => "Not explained"
+  :undecided     => "Undecided"
+}
+
+table following_words(kind: VerdictKind) -> Str {
+  :exact or :explained => "follows"
+  :not_explained       => "does not follow"
+  :undecided           => "undecided"
 }
 
 fn Page.add_summary(edit self, followed: Passage, findings: [Finding]) {
@@ -213,8 +228,13 @@ fn Page.add_summary(edit self, followed: Passage, findings: [Finding]) {
   for at, figure in followed.figures {
     finding = findings[at]
     variant = if figure.is_variant { " (variant)" } else { "" }
-    outcome = if finding.carrying is some(carrying) { "; {carrying.outcome.words}" } else { "" }
-    @line("  {figure.number}. {figure.subject}{variant}: {finding.verdict.words}{outcome}")
+    outcome = if finding.carrying is some(carrying) {
+      "; {following_words(carrying.verdict)}"
+    } else {
+      ""
+    }
+
+    @line("  {figure.number}. {figure.subject}{variant}: {verdict_words(finding.verdict)}{outcome}")
   }
 
   for slip in summary.slips(findings) {

@@ -1,34 +1,8 @@
 // What was found about each figure of a passage, and which figures are slips.
-import ./verdict { Following, Verdict }
+import ./verdict { VerdictKind }
 
-pub table VerdictKind | words: Str {
-  exact               | "Exact"
-  explained           | "Explained"
-  not_explained       | "Not explained"
-  undecided           | "Undecided"
-}
-
-pub table verdict_kind(judged: Verdict) -> VerdictKind {
-  :exact         => :exact
-  :explained(_)  => :explained
-  :not_explained => :not_explained
-  :undecided(_)  => :undecided
-}
-
-pub table FollowingKind | words: Str {
-  follows               | "follows"
-  does_not_follow       | "does not follow"
-  undecided             | "undecided"
-}
-
-pub table following_kind(following: Following) -> FollowingKind {
-  :follows(_)      => :follows
-  :does_not_follow => :does_not_follow
-  :undecided(_)    => :undecided
-}
-
-// `figures` has the number of each carried figure, once.
-pub data Carrying { figures: List<Int>, outcome: FollowingKind }
+// `figures` has the number of each carried figure, once. `verdict` is by the steps that remain.
+pub data Carrying { figures: List<Int>, verdict: VerdictKind }
 
 // One is kept for every figure, in figure order, so it leaves out the workings, which may be long.
 // `carrying` is none if the figure carries nothing.
@@ -37,7 +11,7 @@ pub data Finding { is_variant: Bool, verdict: VerdictKind, carrying: Carrying? }
 fn Finding.is_slip(self) -> Bool {
   not @is_variant
     and @verdict is :not_explained
-    and @carrying?.outcome is none | some(:does_not_follow)
+    and @carrying?.verdict is none | some(:not_explained)
 }
 
 pub table Source | words: Str {
@@ -46,11 +20,11 @@ pub table Source | words: Str {
   unknown        | "source unknown"
 }
 
-// Where a witness points.
-table testimony(judged: VerdictKind, outcome: FollowingKind) -> Source {
-  :not_explained or :undecided | :follows         => :author
-  :exact or :explained         | :does_not_follow => :copyist
-  _                            | _                => :unknown
+// Where a witness points, given its own verdict and its verdict from the carried figures.
+table testimony(own: VerdictKind, from_carried: VerdictKind) -> Source {
+  :not_explained or :undecided | :exact or :explained => :author
+  :exact or :explained         | :not_explained       => :copyist
+  _                            | _                    => :unknown
 }
 
 table source_of(points_to_author: Bool, points_to_copyist: Bool) -> Source {
@@ -67,7 +41,7 @@ pub fn slips(findings: [Finding]) -> List<Slip> {
     findings.get(slip.figure_number - 1) is some(blamed)
       and not blamed.is_variant
       and blamed.verdict is :not_explained
-      and if blamed.carrying is some(carrying) { carrying.outcome is :does_not_follow }
+      and if blamed.carrying is some(carrying) { carrying.verdict is :not_explained }
   }
 
   var testified = Set<(Int, Source)>()
@@ -75,7 +49,7 @@ pub fn slips(findings: [Finding]) -> List<Slip> {
     if not witness.is_variant
         and witness.carrying is some(carrying)
         and carrying.figures.filter(number => findings[number - 1].is_slip()) is [only] {
-      testified.add((only, testimony(witness.verdict, carrying.outcome)))
+      testified.add((only, testimony(witness.verdict, carrying.verdict)))
     }
   }
 

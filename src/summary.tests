@@ -7,8 +7,12 @@ fn alone(judged: VerdictKind) -> Finding {
   Finding { is_variant: false, verdict: judged, carrying: none }
 }
 
-fn after(figures: List<Int>, judged: VerdictKind, outcome: FollowingKind) -> Finding {
-  Finding { ..alone(judged), carrying: Carrying { figures, outcome } }
+// These are what a verdict from the carried figures means.
+const follows = VerdictKind.explained
+const does_not_follow = VerdictKind.not_explained
+
+fn after(figures: List<Int>, judged: VerdictKind, outcome: VerdictKind) -> Finding {
+  Finding { ..alone(judged), carrying: Carrying { figures, verdict: outcome } }
 }
 
 fn variant(finding: Finding) -> Finding { Finding { ..finding, is_variant: true } }
@@ -21,16 +25,17 @@ test "a slip is a main figure that's not explained, and carries nothing or does 
   expect sources(VerdictKind.all.map(alone)) == "3 unknown"
   expect sources([variant(alone(:not_explained))]) == ""
 
-  (judged, outcome) = (each(VerdictKind.all), each(FollowingKind.all))
+  (judged, outcome) = (each(VerdictKind.all), each(VerdictKind.all))
   expect sources([alone(:exact), after([1], judged, outcome)])
-    == if (judged, outcome) is (:not_explained, :does_not_follow) { "2 unknown" } else { "" }
+    == if (judged, outcome) == (:not_explained, does_not_follow) { "2 unknown" } else { "" }
 }
 
 test "each kind of witness points its own way" {
   for (outcome, expected) in [
-    (FollowingKind.follows, "unknown unknown author author"),
-    (FollowingKind.does_not_follow, "copyist copyist unknown unknown"),
-    (FollowingKind.undecided, "unknown unknown unknown unknown"),
+    (VerdictKind.exact, "unknown unknown author author"),
+    (VerdictKind.explained, "unknown unknown author author"),
+    (VerdictKind.not_explained, "copyist copyist unknown unknown"),
+    (VerdictKind.undecided, "unknown unknown unknown unknown"),
   ] {
     found = VerdictKind.all.map(
       judged => slips([alone(:not_explained), after([1], judged, outcome)])[0].source
@@ -40,17 +45,17 @@ test "each kind of witness points its own way" {
 }
 
 test "one witness the other way leaves the source unknown, and one that says nothing doesn't" {
-  for_author = after([1], :not_explained, :follows)
+  for_author = after([1], :not_explained, follows)
   agreeing: List<Finding> = [alone(:not_explained), for_author, for_author]
-  expect sources(agreeing + [after([1], :exact, :does_not_follow)]) == "1 unknown"
-  expect sources(agreeing + [after([1], :exact, :follows)]) == "1 author"
+  expect sources(agreeing + [after([1], :exact, does_not_follow)]) == "1 unknown"
+  expect sources(agreeing + [after([1], :exact, follows)]) == "1 author"
 }
 
 test "a witness is a main figure that carries just one slip" {
   slip = alone(:not_explained)
-  expect sources([slip, variant(after([1], :exact, :does_not_follow))]) == "1 unknown"
+  expect sources([slip, variant(after([1], :exact, does_not_follow))]) == "1 unknown"
 
-  of_both = after([1, 2], :exact, :does_not_follow)
+  of_both = after([1, 2], :exact, does_not_follow)
   expect sources([slip, slip, of_both]) == "1 unknown, 2 unknown"
   expect sources([alone(:undecided), slip, of_both]) == "2 copyist"
 }
@@ -58,8 +63,8 @@ test "a witness is a main figure that carries just one slip" {
 test "a figure isn't a witness to the slips behind those that it carries" {
   expect sources([
     alone(:not_explained),
-    after([1], :not_explained, :follows),
-    after([2], :exact, :does_not_follow),
+    after([1], :not_explained, follows),
+    after([2], :exact, does_not_follow),
   ]) == "1 author"
 }
 

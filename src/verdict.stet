@@ -4,11 +4,25 @@ import ./fraction { Fraction }
 import ./rounding { Method, Rounding, Unit }
 import ./search { rounding_count }
 
+// Where a calculation starts from carried figures, the first two mean that the figure follows from
+// them, and the third that it does not.
 pub type Verdict =
-  | exact
+  | exact(working: List<Row>)
   | explained(working: List<Row>)
   | not_explained
   | undecided(untried_from: Int)  // no sequence with fewer roundings than this gives the figure
+
+// A verdict without its working, which may be long.
+pub type VerdictKind = exact | explained | not_explained | undecided
+
+pub fn Verdict.kind(self) -> VerdictKind {
+  match self {
+    :exact(_) => :exact
+    :explained(_) => :explained
+    :not_explained => :not_explained
+    :undecided(_) => :undecided
+  }
+}
 
 // Truncating and then rounding, for each unit in turn.
 pub fn roundings_to(units: [Unit]) -> List<Rounding> {
@@ -104,11 +118,13 @@ spec fn is_habit(rows: [Row]) -> Bool {
 
 pub fn judge(task: Calculation, figure: Fraction, units: [Unit], work_limit: Int) -> Verdict {
   // A figure is called exact just when the calculation gives it without any rounding.
-  claim (result is :exact) == any rows: List<Row> {
+  claim (result is :exact(_)) == any rows: List<Row> {
     reproduces(rows, task, figure) and rows.all(row => row.rounding is none)
   }
 
-  claim if result is :explained(working) { explains(working, task, figure, units) }
+  claim if result is :exact(working) | :explained(working) {
+    explains(working, task, figure, units)
+  }
 
   // The explanation has the fewest roundings, unless it rounds in the same way at every step.
   claim if result is :explained(working) and not is_habit(working) {
@@ -129,7 +145,7 @@ pub fn judge(task: Calculation, figure: Fraction, units: [Unit], work_limit: Int
   }
 
   unrounded = List<Rounding?>.filled(task.steps.size, none)
-  if replay(unrounded, task, figure) is not none { return :exact }
+  if replay(unrounded, task, figure) is some(working) { return :exact(working) }
 
   allowed = roundings_to(units)
   match search.find(task, figure, allowed, work_limit) {
@@ -151,27 +167,6 @@ pub fn judge(task: Calculation, figure: Fraction, units: [Unit], work_limit: Int
   }
 }
 
-// Whether a figure follows from those that its calculation carries.
-pub type Following = follows(working: List<Row>) | does_not_follow | undecided(untried_from: Int)
-
-// Judges a figure by the steps that remain after the carried figures.
-pub fn follow(task: Calculation, figure: Fraction, units: [Unit], work_limit: Int) -> Following {
-  claim if result is :follows(working) { explains(working, task, figure, units) }
-  claim if result is :does_not_follow {
-    every rows: List<Row> { not explains(rows, task, figure, units) }
-  }
-
-  match judge(task, figure, units, work_limit) {
-    :exact => {
-      unrounded = List<Rounding?>.filled(task.steps.size, none)
-      :follows(replay(unrounded, task, figure) else panic("an exact figure needs no rounding"))
-    }
-    :explained(working) => :follows(working)
-    :not_explained => :does_not_follow
-    :undecided(untried_from) => :undecided(untried_from)
-  }
-}
-
 // However an author works through a whole worksheet, rounding to its units, the figure that results
 // is never called not explained. If nothing was rounded, it's the only figure that's called exact.
 pub proof fn is_fair_to_author(
@@ -189,7 +184,7 @@ pub proof fn is_fair_to_author(
   claim if judge(task, figure, units, work_limit) returns verdict { verdict is not :not_explained }
   claim if rows.all(row => row.rounding is none)
       and judge(task, other, units, work_limit) returns verdict {
-    (verdict is :exact) == (other == figure)
+    (verdict is :exact(_)) == (other == figure)
   }
 
   calculation.picking_keeps_working(task, whole, rows, figure)
