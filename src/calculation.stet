@@ -5,10 +5,19 @@ import ./rounding { Rounding }
 
 part proofs/calculation
 
-pub type Operand =
+pub type Origin =
   | given(Fraction)
-  | carried(Fraction, figure_number: Int)  // an author's figure, which stands for a name
-  | step(Size)                             // the position of an earlier step in the same list
+  | step(Size)  // the position of an earlier step in the same list
+
+// An author's figure for a name.
+pub data Stated { figure_number: Int, amount: Fraction }
+
+// `stated` is set if the operand was written as a name that has a figure. It's shared, since a name
+// may be used many times. The operand's value always comes from `origin`.
+pub data Operand { origin: Origin, stated: Frozen<Stated>? = none }
+
+pub fn Operand.given(take value: Fraction) -> Operand { Operand { origin: :given(value) } }
+pub fn Operand.of_step(at: Size) -> Operand { Operand { origin: :step(at) } }
 
 // `number` is the step's label in the handout.
 pub data Step { number: Int, left: Operand, operator: Operator, right: Operand }
@@ -27,16 +36,16 @@ pub data Row {
 pub data DivisionByZero { step_number: Int }
 
 pub fn Operand.value(self, rows: [Row]) -> Fraction {
-  match self {
-    :given(value) | :carried(value, _) => value
+  match @origin {
+    :given(value) => value
     :step(at) => rows[at].kept
   }
 }
 
 // Whether the operand has this value, once the first `done` rows have been worked out.
 pub spec fn Operand.stands_for(self, value: Fraction, rows: [Row], done: Int) -> Bool {
-  match self {
-    :given(given) | :carried(given, _) => value == given
+  match @origin {
+    :given(given) => value == given
     :step(at) => at < done and at < rows.size and value == rows[at].kept
   }
 }
@@ -114,11 +123,15 @@ pub fn work_out_exactly(steps: [Step]) -> List<Row> {
   work_out(steps, List<Rounding?>.filled(steps.size, none))
 }
 
-// The steps that lead to one answer.
+// Where a calculation starts from. An author's figures are either ignored, or else carried in place
+// of the steps behind them.
+pub type Basis = given_quantities | stated_figures
+
+// The steps that lead to one answer. An operand has `stated` only if that figure is carried.
 pub data Calculation { steps: List<Step>, answer: Operand }
 
 spec fn Operand.carries(self, figure_number: Int) -> Bool {
-  self is :carried(_, number) and number == figure_number
+  @stated is some(figure) and figure.figure_number == figure_number
 }
 
 // The numbers of the figures that it carries, in order and once each.
@@ -130,10 +143,10 @@ pub fn Calculation.carried(self) -> List<Int> {
   }
 
   var numbers = Set<Int>()
-  if @answer is :carried(_, number) { numbers.add(number) }
+  if @answer.stated is some(figure) { numbers.add(figure.figure_number) }
   for step in @steps {
-    if step.left is :carried(_, number) { numbers.add(number) }
-    if step.right is :carried(_, number) { numbers.add(number) }
+    if step.left.stated is some(figure) { numbers.add(figure.figure_number) }
+    if step.right.stated is some(figure) { numbers.add(figure.figure_number) }
   }
 
   numbers.keys().sorted()
@@ -149,39 +162,51 @@ pub spec fn is_numbered(steps: [Step], earlier: Int) -> Bool {
   every at in 0..steps.size { steps[at].number == earlier + at + 1 }
 }
 
-// Whether this operand of the picked steps is the same quantity as a worksheet's `original`, or the
-// result of the step with the same number.
-spec fn Operand.matches(self, original: Operand, picked: [Step]) -> Bool {
-  match original {
-    :given(_) | :carried(_, _) => self == original
-    :step(was) => self is :step(at) and at < picked.size and picked[at].number == was + 1
+// Whether this operand of the picked steps is the figure that's carried for a worksheet's
+// `original`, or else is the same quantity, or the result of the step with the same number.
+spec fn Operand.matches(self, original: Operand, picked: [Step], basis: Basis) -> Bool {
+  if basis is :stated_figures and original.stated is some(figure) {
+    return @origin == :given(figure.amount) and @stated == original.stated
+  }
+
+  @stated is none and match original.origin {
+    :given(_) => @origin == original.origin
+    :step(was) => @origin is :step(at) and at < picked.size and picked[at].number == was + 1
   }
 }
 
-spec fn Step.is_from(self, steps: [Step], picked: [Step]) -> Bool {
+spec fn Step.is_from(self, steps: [Step], picked: [Step], basis: Basis) -> Bool {
   steps.get(@number - 1) is some(original)
     and @operator == original.operator
-    and @left.matches(original.left, picked)
-    and @right.matches(original.right, picked)
+    and @left.matches(original.left, picked, basis)
+    and @right.matches(original.right, picked, basis)
 }
 
 // Whether this is the worksheet's own calculation of `answer`, with each step once and in order.
-pub spec fn Calculation.is_picked_from(self, answer: Operand, steps: [Step]) -> Bool {
-  @answer.matches(answer, @steps)
-    and (every step in @steps { step.is_from(steps, @steps) })
+pub spec fn Calculation.is_picked_from(self, answer: Operand, steps: [Step], basis: Basis) -> Bool {
+  @answer.matches(answer, @steps, basis)
+    and (every step in @steps { step.is_from(steps, @steps, basis) })
     and every later in 0..@steps.size {
       every at in 0..later { @steps[at].number < @steps[later].number }
     }
 }
 
-// Picks out the steps that `answer` depends on. They keep their numbers.
-pub fn leading_to(answer: Operand, steps: [Step]) -> Calculation {
-  proved require is_numbered(steps, 0)
-  claim result.is_picked_from(answer, steps)
+// The position of the step that has to be worked out for this operand, if there is one.
+pub fn Operand.needed_step(self, basis: Basis) -> Size? {
+  if basis is :stated_figures and @stated is not none { return none }
+  if @origin is :step(at) { at } else { none }
+}
 
-  var needed = Set<Size>(), pending: List<Operand> = [answer]
-  while pending.pop() is some(operand) {
-    if operand is :step(at) and needed.add(at) { pending.extend([steps[at].left, steps[at].right]) }
+// Picks out the steps that `answer` depends on. They keep their numbers.
+pub fn leading_to(answer: Operand, steps: [Step], basis: Basis) -> Calculation {
+  proved require is_numbered(steps, 0)
+  claim result.is_picked_from(answer, steps, basis)
+
+  var needed = Set<Size>(), pending: List<Size?> = [answer.needed_step(basis)]
+  while pending.pop() is some(position) {
+    if position is some(at) and needed.add(at) {
+      pending.extend([steps[at].left.needed_step(basis), steps[at].right.needed_step(basis)])
+    }
   }
 
   var picked = List<Step>(), new_positions = Map<Size, Size>()
@@ -190,20 +215,27 @@ pub fn leading_to(answer: Operand, steps: [Step]) -> Calculation {
     invariant picked.size == done
     invariant every index in 0..done { picked[index].number == positions[index] + 1 }
     invariant every was, now in new_positions { now < done and picked[now].number == was + 1 }
-    invariant every index in 0..done { picked[index].is_from(steps, picked) }
+    invariant every index in 0..done { picked[index].is_from(steps, picked, basis) }
 
     step = steps[at]
     new_positions[at] = picked.size
     picked.push(Step {
       ..step,
-      left: step.left.moved(new_positions),
-      right: step.right.moved(new_positions),
+      left: step.left.picked(new_positions, basis),
+      right: step.right.picked(new_positions, basis),
     })
   }
 
-  Calculation { steps: picked, answer: answer.moved(new_positions) }
+  Calculation { steps: picked, answer: answer.picked(new_positions, basis) }
 }
 
-fn Operand.moved(self, new_positions: Map<Size, Size>) -> Operand {
-  if self is :step(at) { :step(new_positions[at]) } else { self }
+fn Operand.picked(self, new_positions: Map<Size, Size>, basis: Basis) -> Operand {
+  if basis is :stated_figures and @stated is some(figure) {
+    return Operand { origin: :given(figure.amount), stated: @stated }
+  }
+
+  match @origin {
+    :given(value) => Operand.given(value)
+    :step(at) => Operand.of_step(new_positions[at])
+  }
 }

@@ -35,11 +35,12 @@ pub spec fn Source.reads_as(
   if not (0 <= from < to <= @words.size) { return false }
   first = @words[from]
   is_name = to == from + 1 and first.kind is :name and @names.get(first.text) == operand
-  is_quantity = operand is :given(value) and quantity.reads_as(@words[from..to], value, @vocabulary)
+  is_quantity = operand is Operand { origin: :given(value), stated: none }
+    and quantity.reads_as(@words[from..to], value, @vocabulary)
   is_bracketed = first.kind is :open
     and @words[to - 1].kind is :close
     and @reads_as(steps, from + 1, to - 1, operand, 0)
-  is_operation = operand is :step(at)
+  is_operation = operand is Operand { origin: :step(at), stated: none }
     and steps.get(at - @earlier_steps) is some(step)
     and step.operator.precedence >= precedence
     and any sign in from..to {
@@ -94,7 +95,7 @@ fn Parser.take_operand(edit self, vocabulary: Vocabulary, names: Map<Text, Opera
   if @at == start { fail @expected("a quantity or a name") }
   given = refusals.checked_quantity(@words[start..@at], vocabulary)
   @quantities.push(given)
-  :given(given.value)
+  Operand.given(given.value)
 }
 
 // Makes a step of each pending operation that binds at least this tightly, back to the nearest
@@ -108,7 +109,7 @@ fn Parser.finish_operations(edit self, take last: Operand, precedence: Int = 0) 
     spec before = @steps
     position = @earlier_steps + @steps.size
     @steps.push(Step { number: position + 1, left, operator, right })
-    right = :step(position)
+    right = Operand.of_step(position)
     spec step = @steps[before.size]
     proof @source.finishes_operation(before, step, @at, @pending, position, precedence)
     _ = @pending.pop()

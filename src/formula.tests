@@ -4,7 +4,7 @@ const latin = vocabulary.standard()
 
 pub fn parsed(text: Str) -> Formula {
   var names = Map<Text, Operand>()
-  names["side"] = :given(Fraction.of(12))
+  names["side"] = Operand.given(Fraction.of(12))
   parse(tokens.of(text, latin, names), latin, names, 0)
 }
 
@@ -34,7 +34,7 @@ test "a quantity is one operand, and takes no step" {
   expect parsed("I quadrans") == Formula {
     quantities: [Quantity { text: "I quadrans", value: Fraction.of(5, 4) }],
     steps: [],
-    answer: :given(Fraction.of(5, 4)),
+    answer: Operand.given(Fraction.of(5, 4)),
   }
 }
 
@@ -66,5 +66,6 @@ test "an accepted formula uses every word and every sign" (pieces: List<Piece>) 
   expect formula.quantities.map(given => given.text).join(" ")
     == in_quantities.map(piece => piece.text).join(" ")
   expect formula.steps.size == pieces.count(piece => piece is :plus | :times)
-  expect calculation.leading_to(formula.answer, formula.steps).steps == formula.steps
+  expect calculation.leading_to(formula.answer, formula.steps, :given_quantities).steps
+    == formula.steps
 }

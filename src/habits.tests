@@ -1,13 +1,9 @@
 import server/scenarios
-import ./vocabulary
-import ./worksheet
 import ./following { followed }
 import ./main { printout, run_once }
 
 fn habits(text: Str) -> List<Text> {
-  latin = vocabulary.standard()
-  sheet = worksheet.parse(text, latin)
-  best(Passage.of(sheet, latin), sheet.units).map(habit => {
+  best(worksheet.sheet(text)).map(habit => {
     how = habit.rounding
     "{how.method} {how.unit.name}: {habit.fit_count()} of {habit.counted}, not {habit.missed}"
   })

@@ -6,13 +6,11 @@ import ./formula { Formula }
 import ./fraction { Fraction }
 import ./habits
 import ./naming
-import ./passage { Figure, Passage }
-import ./quantity { Quantity }
 import ./rounding { Rounding }
 import ./summary { Carrying, Finding }
 import ./verdict { VerdictKind }
 import ./wording { Wording }
-import ./worksheet { Worksheet }
+import ./worksheet { Figure, Worksheet }
 
 const label_width = 9
 
@@ -52,7 +50,7 @@ fn Page.add_formula(edit self, name: Text?, text: Str, formula: Formula) {
   for step in formula.steps {
     row = @sheet.rows[step.number - 1]
     @add_step(row)
-    if formula.answer != :step(step.number - 1) { @labeled("", @roman(row.exact)) }
+    if formula.answer.origin != :step(step.number - 1) { @labeled("", @roman(row.exact)) }
   }
 
   @labeled("Exactly", @roman(formula.answer.value(@sheet.rows)))
@@ -122,10 +120,10 @@ fn Page.add_undecided(edit self, label: Str, untried_from: Int) {
   @labeled("", "A larger --effort, or fewer units to round to, may settle it.")
 }
 
-fn Page.add_figure(edit self, figure: Quantity, answer: Operand) -> VerdictKind {
+fn Page.add_figure(edit self, figure: Figure) -> VerdictKind {
   // What's judged is this figure, by the worksheet's own calculation and units.
   claim before verdict.judge(judged, value, units, _) {
-    judged.is_picked_from(answer, old @sheet.steps)
+    judged.is_picked_from(figure.answer, old @sheet.steps, :given_quantities)
       and value == figure.value
       and units == old @sheet.units
   }
@@ -135,8 +133,8 @@ fn Page.add_figure(edit self, figure: Quantity, answer: Operand) -> VerdictKind 
     last verdict.judge returned :explained(found) and shown == found
   }
 
-  task = calculation.leading_to(answer, @sheet.steps)
-  exact = answer.value(@sheet.rows)
+  task = @sheet.leading_to(figure, :given_quantities)
+  exact = figure.answer.value(@sheet.rows)
 
   @gap()
   @labeled("Author", "{figure.text} = {figure.value}")
@@ -168,10 +166,10 @@ fn Page.unrounded_result(self, task: Calculation) -> Text {
 }
 
 // Says whether a figure follows from those that it carries, if there are any.
-fn Page.add_following(edit self, figure: Figure, followed: Passage) -> Carrying? {
+fn Page.add_following(edit self, figure: Figure) -> Carrying? {
   // What's judged is this figure, by its remaining steps, with the same units and all the effort.
   claim before verdict.judge(judged, value, units, work_limit) {
-    judged.is_picked_from(figure.answer, followed.steps)
+    judged.is_picked_from(figure.answer, old @sheet.steps, :stated_figures)
       and value == figure.value
       and units == old @sheet.units
       and work_limit == old @work_limit
@@ -184,12 +182,12 @@ fn Page.add_following(edit self, figure: Figure, followed: Passage) -> Carrying?
       and shown == found
   }
 
-  task = followed.leading_to(figure)
+  task = @sheet.leading_to(figure, :stated_figures)
   carried = task.carried()
   if carried.is_empty() { return none }
 
   for number in carried {
-    source = followed.figures[number - 1]
+    source = @sheet.figures[number - 1]
     @labeled("Carried", "{source.subject} = {source.value}, from figure {number}")
   }
 
@@ -222,10 +220,10 @@ table following_words(kind: VerdictKind) -> Str {
   :undecided           => "undecided"
 }
 
-fn Page.add_summary(edit self, followed: Passage, findings: [Finding]) {
+fn Page.add_summary(edit self, findings: [Finding]) {
   @gap()
   @line("Summary")
-  for at, figure in followed.figures {
+  for at, figure in @sheet.figures {
     finding = findings[at]
     variant = if figure.is_variant { " (variant)" } else { "" }
     outcome = if finding.carrying is some(carrying) {
@@ -241,7 +239,7 @@ fn Page.add_summary(edit self, followed: Passage, findings: [Finding]) {
     @labeled("Slip", "figure {slip.figure_number}, {slip.source.words}")
   }
 
-  best = habits.best(followed, @sheet.units)
+  best = habits.best(@sheet)
   if best.is_empty() { @labeled("Habit", "none fits") }
   for habit in best {
     numbers = habit.missed.map(number => "{number}").join(", ")
@@ -263,7 +261,6 @@ pub fn write(
   claim never uses Page.add_explanation except [Page.add_figure]
   claim never uses Page.add_working except [Page.add_explanation, Page.add_following]
 
-  followed: Passage? = if should_follow { Passage.of(sheet, wording.vocabulary) } else { none }
   var page = Page { sheet, wording, work_limit }, findings = List<Finding>()
   if sheet.title is some(title) {
     page.line(title)
@@ -277,17 +274,17 @@ pub fn write(
         page.line(note)
       }
       :formula(name, text, formula) => page.add_formula(name, text, formula)
-      :figure(figure, answer) => {
-        judged = page.add_figure(figure, answer)
-        whole = followed else continue
-        numbered = whole.figures[findings.size]
-        carrying = page.add_following(numbered, whole)
-        findings.push(Finding { is_variant: numbered.is_variant, verdict: judged, carrying })
+      :figure(position) => {
+        figure = sheet.figures[position]
+        judged = page.add_figure(figure)
+        if not should_follow { continue }
+        carrying = page.add_following(figure)
+        findings.push(Finding { is_variant: figure.is_variant, verdict: judged, carrying })
       }
     }
   }
 
-  if followed is some(whole) and not findings.is_empty() { page.add_summary(whole, findings) }
+  if not findings.is_empty() { page.add_summary(findings) }
 
   page.text
 }

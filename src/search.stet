@@ -57,8 +57,8 @@ fn Search.spend(edit self) {
 }
 
 fn value_of(operand: Operand, values: [Fraction]) -> read Fraction {
-  match operand {
-    :given(value) | :carried(value, _) => value
+  match operand.origin {
+    :given(value) => value
     :step(at) => values[at]
   }
 }

@@ -15,15 +15,15 @@ fn allowed(unit_denominators: [Int] = twelfth_and_whole) -> List<Rounding> {
   all
 }
 
-fn given(n: Int) -> Operand { :given(Fraction.of(n)) }
+fn given(n: Int) -> Operand { Operand.given(Fraction.of(n)) }
 
 // 10 / 7 * 7
 fn seventh_and_back() -> Calculation {
   steps: List<Step> = [
     Step { number: 1, left: given(10), operator: :divided_by, right: given(7) },
-    Step { number: 2, left: :step(0), operator: :times, right: given(7) },
+    Step { number: 2, left: Operand.of_step(0), operator: :times, right: given(7) },
   ]
-  Calculation { steps, answer: :step(1) }
+  Calculation { steps, answer: Operand.of_step(1) }
 }
 
 test "finds roundings at the steps where they're needed" {
@@ -88,8 +88,8 @@ fn Source.ratio(self, done: [Ratio]) -> Ratio {
 
 fn Source.operand(self, at: Int) -> Operand {
   match self {
-    :previous => :step(at - 1)
-    :first => :step(0)
+    :previous => Operand.of_step(at - 1)
+    :first => Operand.of_step(0)
     :constant(n) => given(n)
   }
 }
@@ -138,7 +138,7 @@ fn expect_as_model(later: [Move], unit_denominators: [Int], other: Fraction) {
     steps.push(Step { number: at + 1, left: left.operand(at), operator, right: right.operand(at) })
   }
 
-  whole = Calculation { steps, answer: :step(steps.size - 1) }
+  whole = Calculation { steps, answer: Operand.of_step(steps.size - 1) }
   roundings = allowed(unit_denominators)
   for figure in preferred.keys() + [other] {
     match find(whole, figure, roundings, 1_000_000) {

@@ -1,6 +1,6 @@
 fn kinds(line: Str) -> List<Kind> {
   var names = Map<Text, Operand>()
-  names["säde"] = :step(0)
+  names["säde"] = Operand.of_step(0)
   of(line, lexicon.standard(), names).map(token => token.kind)
 }
 

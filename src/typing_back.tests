@@ -19,7 +19,7 @@ fn typed_as(place: Place, text: Str, words: Vocabulary) -> Fraction? {
   parsed = worksheet.parse(lines, words) catch Problems { .. } { return none }
   match parsed.items.last() {
     some(:formula(_, _, found)) => found.answer.value(parsed.rows)
-    some(:figure(found, _)) => found.value
+    some(:figure(position)) => parsed.figures[position].value
     else => parsed.units[0].size
   }
 }

@@ -180,7 +180,7 @@ pub proof fn is_fair_to_author(
 ) {
   require calculation.is_numbered(whole.steps, 0), explains(rows, whole, figure, units)
 
-  require task.is_picked_from(whole.answer, whole.steps)
+  require task.is_picked_from(whole.answer, whole.steps, :given_quantities)
   claim if judge(task, figure, units, work_limit) returns verdict { verdict is not :not_explained }
   claim if rows.all(row => row.rounding is none)
       and judge(task, other, units, work_limit) returns verdict {

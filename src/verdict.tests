@@ -6,8 +6,8 @@ import ./main { printout, run_once }
 // Judges the figure on the worksheet's last line.
 fn verdict(text: Str, work_limit: Int = 100_000) -> Text {
   sheet = worksheet.parse(text, vocabulary.standard())
-  some(:figure(figure, answer)) = sheet.items.last() else panic("the last line is a figure")
-  match judge(calculation.leading_to(answer, sheet.steps), figure.value, sheet.units, work_limit) {
+  figure = sheet.figures.last() else panic("the last line is a figure")
+  match judge(sheet.leading_to(figure, :given_quantities), figure.value, sheet.units, work_limit) {
     :exact(_) => "exact"
     :explained(working) => working
       .filter_map(row => row.rounding.map(how => "{row.number} {how.method} {how.unit.name}"))

@@ -1,5 +1,5 @@
 // Reads a worksheet: formulas, with the author's figures and the reader's notes between them.
-import ./calculation { DivisionByZero, Operand, Row, Step }
+import ./calculation { Basis, Calculation, DivisionByZero, Operand, Row, Stated, Step }
 import ./entry { Entry, entry_of, is_label }
 import ./formula { Formula }
 import ./fraction { Fraction }
@@ -14,19 +14,45 @@ import ./vocabulary { Vocabulary }
 pub type Item =
   | note(Text)
   | formula(name: Text?, text: Text, Formula)
-  | figure(Quantity, answer: Operand)
+  | figure(position: Size)  // where it is in the worksheet's `figures`
+
+// An author's figure for `answer`. All but a calculation's first are variants.
+pub data Figure {
+  number: Int,
+  subject: Text,  // its calculation's name, or else the formula as it was written
+  is_variant: Bool,
+  text: Text,
+  value: Fraction,
+  answer: Operand,
+}
+
+spec fn are_numbered(figures: [Figure]) -> Bool {
+  every at in 0..figures.size { figures[at].number == at + 1 }
+}
 
 pub type Worksheet {
   pub readonly title: Text?,
   pub readonly units: List<Unit>,
   pub readonly items: List<Item>,
+  pub readonly figures: List<Figure>,
   pub readonly steps: List<Step>,
   pub readonly rows: List<Row>,
 }
-  claim calculation.is_numbered(@steps, 0)
+  claim calculation.is_numbered(@steps, 0) and are_numbered(@figures)
   // The rows are the exact working of the steps.
   claim calculation.is_working_of(@steps, @rows)
   claim @rows.all(row => row.rounding is none and row.kept == row.exact)
+
+// The steps that lead to a figure, from the given quantities or from the figures before it.
+pub fn Worksheet.leading_to(self, figure: Figure, basis: Basis) -> Calculation {
+  claim result.is_picked_from(figure.answer, @steps, basis)
+
+  calculation.leading_to(figure.answer, @steps, basis)
+}
+
+// The calculation that the next figure would belong to. `name` is none if it was refused, so that a
+// figure can't make it known.
+type Latest { name: Text?, text: Text, answer: Operand, has_figure: Bool = false }
 
 type Reader {
   vocabulary: read Vocabulary,
@@ -35,12 +61,13 @@ type Reader {
   title: Text? = none,
   units: List<Unit>? = none,
   items: List<Item> = [],
+  figures: List<Figure> = [],
   steps: List<Step> = [],
   step_lines: List<Int> = [],
   names: Map<Text, Operand> = Map(),
-  latest: Operand? = none,
+  latest: Latest? = none,
 }
-  claim calculation.is_numbered(@steps, 0)
+  claim calculation.is_numbered(@steps, 0) and are_numbered(@figures)
 
 fn Reader.report(edit self, take message: Text) { @problems.push(Problem { line: @line, message }) }
 
@@ -108,7 +135,16 @@ fn Reader.add_formula(edit self, name: Text?, text: Str) {
         vocabulary: @vocabulary,
         names: old @names,
         earlier_steps: old @steps.size,
-      }.reads_as(@steps[old @steps.size..], 0, words.size, found, 0))
+      }.reads_as(@steps[old @steps.size..], 0, words.size, found.answer, 0))
+
+  // Its name stands for that answer, and has no figure yet. No other name changes.
+  claim @has_more_problems(old self)
+    or (@latest is some(latest)
+      and latest.name == name
+      and not latest.has_figure
+      and every other: Text {
+        @names.get(other) == if name == other { latest.answer } else { (old @names).get(other) }
+      })
 
   parsed = @attempt(
     text,
@@ -117,11 +153,16 @@ fn Reader.add_formula(edit self, name: Text?, text: Str) {
 
   // A worksheet with a mistake is never worked out. The zero only stands in for the faulty line's
   // result, so that the lines which use it aren't blamed as well.
-  answer = parsed?.answer else :given(Fraction.of(0))
-  @latest = answer
+  answer = parsed?.answer else Operand.given(Fraction.of(0))
+  var calculated = Latest { name, text, answer }
   if name is some(new_name) {
-    @define(new_name, answer) catch e { @report(e.message) }
+    @define(new_name, answer) catch e {
+      @report(e.message)
+      calculated.name = none
+    }
   }
+
+  @latest = calculated
 
   if parsed is some(found) {
     @steps.extend(found.steps)
@@ -152,15 +193,42 @@ fn Reader.define(edit self, name: Str, answer: Operand) {
 }
 
 fn Reader.add_figure(edit self, text: Str) {
-  // Unless a mistake is reported, the whole text becomes a figure for the latest answer.
+  // Unless a mistake is reported, the whole text becomes a figure for the latest answer, and is a
+  // variant unless it's the first.
   claim @has_more_problems(old self)
-    or (@items.get(old @items.size) is some(:figure(added, subject))
-      and @reads_as(text, added.value)
-      and @latest == subject)
+    or (old @latest is some(above)
+      and @figures.last() is some(added)
+      and @figures == old @figures + [added]
+      and @items.get(old @items.size) == :figure(old @figures.size)
+      and (old self).reads_as(text, added.value)
+      and added.answer == above.answer
+      and added.is_variant == above.has_figure
+      and @latest == Latest { ..above, has_figure: true })
 
-  figure = @read_quantity(text, :figure) else return
-  answer = @latest else return @report("an author's figure needs a calculation above it")
-  @items.push(:figure(figure, answer))
+  // A main figure is stated for its own name, whose exact value stays. No other name changes.
+  claim @has_more_problems(old self) or every name: Text {
+    if old @latest is some(above) and above.name == name and not above.has_figure {
+      @names.get(name) is some(Operand { origin, stated: some(stated) })
+        and origin == above.answer.origin
+        and stated.figure_number == @figures.size
+        and stated.amount == @figures.last()?.value
+    } else {
+      @names.get(name) == (old @names).get(name)
+    }
+  }
+
+  Quantity { text: words, value } = @read_quantity(text, :figure) else return
+  edit latest = @latest else return @report("an author's figure needs a calculation above it")
+  number = @figures.size + 1
+  is_variant = replace(edit latest.has_figure, true)
+  if not is_variant and latest.name is some(name) {
+    stated = Frozen.of(Stated { figure_number: number, amount: value })
+    @names[name] = Operand { origin: latest.answer.origin, stated }
+  }
+
+  subject = latest.name else latest.text
+  @items.push(:figure(@figures.size))
+  @figures.push(Figure { number, subject, is_variant, text: words, value, answer: latest.answer })
 }
 
 spec fn Reader.are_units(self, texts: [Str], units: [Unit]) -> Bool {
@@ -193,8 +261,9 @@ fn Reader.set_units(edit self, list: Str) {
 }
 
 fn Reader.add(edit self, entry: Entry) {
-  // No mistake or item is taken back, and only free text goes unread.
+  // No mistake, item or figure is taken back, and only free text goes unread.
   claim (old @problems).is_prefix_of(@problems) and (old @items).is_prefix_of(@items)
+  claim (old @figures).is_prefix_of(@figures)
   claim @has_more_problems(old self) or was_all_read()
   claim match entry {
     :blank | :title(_) | :note(_) => true
@@ -247,7 +316,14 @@ pub fn from_entries(entries: [Entry], vocabulary: Vocabulary) -> Worksheet {
   }
 
   units = reader.units else usual_units.of(vocabulary)
-  Worksheet { title: reader.title, units, items: reader.items, steps: reader.steps, rows }
+  Worksheet {
+    title: reader.title,
+    units,
+    items: reader.items,
+    figures: reader.figures,
+    steps: reader.steps,
+    rows,
+  }
 }
 
 pub fn parse(text: Str, vocabulary: Vocabulary) -> Worksheet {

@@ -14,7 +14,16 @@ fn complaints(text: Str) -> List<Text> {
 test "later lines use the results of earlier ones" {
   parsed = sheet("# a field\nsäde = V  # feet: five\n\nd = säde * II\r\nd * d\nauthor: C")
   expect parsed.rows.map(row => "{row.number}: {row.kept}") == ["1: 10", "2: 100"]
-  expect parsed.items.last() == :figure(Quantity { text: "C", value: Fraction.of(100) }, :step(1))
+  expect parsed.items.last() == :figure(0)
+  expect parsed.figures.map(figure => (figure.text, figure.value, figure.answer))
+    == [("C", Fraction.of(100), Operand.of_step(1))]
+}
+
+test "figures are numbered in order, and all but a calculation's first are variants" {
+  figures =
+    sheet("a = I\nnote: n\nauthor: I\nnote: n\nauthor: II\nb = I\na  *II # c\nauthor: V").figures
+  expect figures.map(figure => (figure.number, figure.subject, figure.is_variant))
+    == [(1, "a", false), (2, "a", true), (3, "a  *II", false)]
 }
 
 test "a title and notes are free text" {

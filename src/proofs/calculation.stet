@@ -32,7 +32,8 @@ pub proof fn picking_keeps_working(
   rows: [Row],
   figure: Fraction,
 ) {
-  require is_numbered(whole.steps, 0), task.is_picked_from(whole.answer, whole.steps)
+  require is_numbered(whole.steps, 0),
+    task.is_picked_from(whole.answer, whole.steps, :given_quantities)
   require reproduces(rows, whole, figure)
   claim reproduces(task.rows_from(rows), task, figure)
 }

@@ -62,7 +62,7 @@ proof fn Source.new_step_keeps_reading(
 
   if from >= to { return }
   @new_step_keeps_reading(steps, new, from + 1, to - 1, operand, 0)
-  if operand is :step(at) and steps.get(at - @earlier_steps) is some(step) {
+  if operand.origin is :step(at) and steps.get(at - @earlier_steps) is some(step) {
     own = step.operator.precedence
     prove every sign in from..to {
       if @reads_as(steps, from, sign, step.left, own)
@@ -121,7 +121,7 @@ proof fn Source.finishes_operation(
 
   spec earlier = pending[..pending.size - 1]
   spec loosest = max(precedence, loosest_after(earlier))
-  claim @ends_in(steps + [new], to, earlier, :step(position), loosest)
+  claim @ends_in(steps + [new], to, earlier, Operand.of_step(position), loosest)
 
   own = new.operator.precedence
   if range_list(0, to).first_where(
