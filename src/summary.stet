@@ -1,5 +1,8 @@
 // What was found about each figure of a passage, and which figures are slips.
+import ./habits { Habit }
+import ./judgment { Following, Judgment }
 import ./verdict { VerdictKind }
+import ./worksheet { Figure, Worksheet }
 
 // `figures` has the number of each carried figure, once. `verdict` is by the steps that remain.
 pub data Carrying { figures: List<Int>, verdict: VerdictKind }
@@ -7,6 +10,17 @@ pub data Carrying { figures: List<Int>, verdict: VerdictKind }
 // One is kept for every figure, in figure order, so it leaves out the workings, which may be long.
 // `carrying` is none if the figure carries nothing.
 pub data Finding { is_variant: Bool, verdict: VerdictKind, carrying: Carrying? }
+
+pub fn Finding.of(figure: Figure, judged: Judgment, following: Following?) -> Finding {
+  Finding {
+    is_variant: figure.is_variant,
+    verdict: judged.verdict.kind(),
+    carrying: following.map(found => Carrying {
+      figures: found.carried,
+      verdict: found.verdict.kind(),
+    }),
+  }
+}
 
 fn Finding.is_slip(self) -> Bool {
   not @is_variant
@@ -35,7 +49,7 @@ table source_of(points_to_author: Bool, points_to_copyist: Bool) -> Source {
 
 pub data Slip { figure_number: Int, source: Source }
 
-pub fn slips(findings: [Finding]) -> List<Slip> {
+fn slips(findings: [Finding]) -> List<Slip> {
   // Nobody is blamed for a figure that may be right, or that may only repeat an earlier slip.
   claim every slip in result {
     findings.get(slip.figure_number - 1) is some(blamed)
@@ -63,4 +77,12 @@ pub fn slips(findings: [Finding]) -> List<Slip> {
   }
 
   found
+}
+
+pub data Summary { findings: List<Finding>, slips: List<Slip>, habits: List<Habit> }
+
+pub fn of(sheet: Worksheet, take findings: List<Finding>) -> Summary {
+  require findings.size == sheet.figures.size
+
+  Summary { slips: slips(findings), habits: habits.best(sheet), findings }
 }
