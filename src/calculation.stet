@@ -35,7 +35,7 @@ pub data Row {
 
 pub data DivisionByZero { step_number: Int }
 
-pub fn Operand.value(self, rows: [Row]) -> Fraction {
+pub fn Operand.value(self, rows: [Row]) -> read Fraction {
   match @origin {
     :given(value) => value
     :step(at) => rows[at].kept

@@ -12,7 +12,6 @@ pub data Comparison { rounding: Rounding, answer: Fraction? }
 // since the figure is the exact result or has no step to round.
 pub type Judgment {
   pub readonly task: Calculation,
-  pub readonly exact: Fraction,
   pub readonly comparisons: List<Comparison>,
   pub readonly verdict: Verdict,
 }
@@ -34,7 +33,7 @@ pub fn of(figure: Figure, sheet: Worksheet, work_limit: Int) -> Judgment {
   comparisons =
     compared.map(rounding => Comparison { rounding, answer: answer_by_habit(rounding, task) })
   verdict = judge(task, figure.value, sheet.units, work_limit)
-  Judgment { task, exact, comparisons, verdict }
+  Judgment { task, comparisons, verdict }
 }
 
 // A figure, judged from the earlier figures whose numbers are in `carried`. `unrounded` is what

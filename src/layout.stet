@@ -139,9 +139,10 @@ pub fn Page.add_judgment(edit self, figure: Figure, judged: Judgment) {
 
   @gap()
   @labeled("Author", "{figure.text} = {figure.value}")
-  if figure.value != judged.exact {
-    difference = @amount(figure.value.sub(judged.exact))
-    @labeled("", "{difference} {side(figure.value, judged.exact)} the exact result")
+  exact = figure.answer.value(@sheet.rows)
+  if figure.value != exact {
+    difference = @amount(figure.value.sub(exact))
+    @labeled("", "{difference} {side(figure.value, exact)} the exact result")
   }
 
   if not judged.comparisons.is_empty() { @add_comparisons(judged.comparisons, figure.value) }

@@ -13,8 +13,8 @@ import ./vocabulary { Vocabulary }
 
 pub type Item =
   | note(Text)
-  | formula(name: Text?, text: Text, Formula)
-  | figure(position: Size)  // where it is in the worksheet's `figures`
+  | formula(name: Text?, text: Text, Box<Formula>)  // boxed, to keep the other items small
+  | figure(position: Size)                          // where it is in the worksheet's `figures`
 
 // An author's figure for `answer`. All but a calculation's first are variants.
 pub data Figure {
@@ -50,9 +50,9 @@ pub fn Worksheet.leading_to(self, figure: Figure, basis: Basis) -> Calculation {
   calculation.leading_to(figure.answer, @steps, basis)
 }
 
-// The calculation that the next figure would belong to. `name` is none if it was refused, so that a
-// figure can't make it known.
-type Latest { name: Text?, text: Text, answer: Operand, has_figure: Bool = false }
+// The calculation that the next figure would belong to. `subject` is its name, if it has one, or
+// else its formula.
+type Latest { subject: Text, is_named: Bool, answer: Operand, has_figure: Bool = false }
 
 type Reader {
   vocabulary: read Vocabulary,
@@ -140,7 +140,8 @@ fn Reader.add_formula(edit self, name: Text?, text: Str) {
   // Its name stands for that answer, and has no figure yet. No other name changes.
   claim @has_more_problems(old self)
     or (@latest is some(latest)
-      and latest.name == name
+      and latest.is_named == (name is not none)
+      and if name is some(named) { latest.subject == named }
       and not latest.has_figure
       and every other: Text {
         @names.get(other) == if name == other { latest.answer } else { (old @names).get(other) }
@@ -154,20 +155,19 @@ fn Reader.add_formula(edit self, name: Text?, text: Str) {
   // A worksheet with a mistake is never worked out. The zero only stands in for the faulty line's
   // result, so that the lines which use it aren't blamed as well.
   answer = parsed?.answer else Operand.given(Fraction.of(0))
-  var calculated = Latest { name, text, answer }
+  var is_named = name is not none
   if name is some(new_name) {
     @define(new_name, answer) catch e {
       @report(e.message)
-      calculated.name = none
+      is_named = false  // Otherwise its figure would be stated for a name that it doesn't have.
     }
   }
 
-  @latest = calculated
-
+  @latest = Latest { subject: name else text, is_named, answer }
   if parsed is some(found) {
     @steps.extend(found.steps)
     @step_lines.grow_to(@steps.size, @line)
-    @items.push(:formula(name, text, found))
+    @items.push(:formula(name, text, Box.of(found)))
   }
 }
 
@@ -207,9 +207,12 @@ fn Reader.add_figure(edit self, text: Str) {
 
   // A main figure is stated for its own name, whose exact value stays. No other name changes.
   claim @has_more_problems(old self) or every name: Text {
-    if old @latest is some(above) and above.name == name and not above.has_figure {
+    if old @latest is some(above)
+        and above.is_named
+        and above.subject == name
+        and not above.has_figure {
       @names.get(name) is some(Operand { origin, stated: some(stated) })
-        and origin == above.answer.origin
+        and origin == (old @names).get(name)?.origin
         and stated.figure_number == @figures.size
         and stated.amount == @figures.last()?.value
     } else {
@@ -221,14 +224,19 @@ fn Reader.add_figure(edit self, text: Str) {
   edit latest = @latest else return @report("an author's figure needs a calculation above it")
   number = @figures.size + 1
   is_variant = replace(edit latest.has_figure, true)
-  if not is_variant and latest.name is some(name) {
-    stated = Frozen.of(Stated { figure_number: number, amount: value })
-    @names[name] = Operand { origin: latest.answer.origin, stated }
+  if latest.is_named and not is_variant {
+    @names[latest.subject].stated = Frozen.of(Stated { figure_number: number, amount: value })
   }
 
-  subject = latest.name else latest.text
   @items.push(:figure(@figures.size))
-  @figures.push(Figure { number, subject, is_variant, text: words, value, answer: latest.answer })
+  @figures.push(Figure {
+    number,
+    subject: latest.subject,
+    is_variant,
+    text: words,
+    value,
+    answer: latest.answer,
+  })
 }
 
 spec fn Reader.are_units(self, texts: [Str], units: [Unit]) -> Bool {
