@@ -4,15 +4,15 @@
 What's left has to be the handout without the option, which audit_worksheets.py checks.
 """
 import copy
-import os
 import re
-import subprocess
 import sys
 from collections import Counter, namedtuple
 from fractions import Fraction
 
 sys.dont_write_bytecode = True
-from audit_worksheets import METHODS, Audit, Step, Vocabulary, Worksheet, modern, rng
+from audit_worksheets import Audit, Step, Vocabulary, Worksheet, rng
+from support.notation import METHODS, modern
+from support.program import handout
 
 # `remaining` is a worksheet with only the steps that are left after the carried figures. `fewest`
 # has the fewest roundings for each value that they can lead to.
@@ -178,13 +178,6 @@ def check(passage, plain, followed, is_hurried):
         lines.append(line)
     lines += [*slip_lines(passage, verdicts, outcomes), *habit_lines(passage)]
     assert summary.splitlines() == lines, lines
-
-
-def handout(text, options):
-    command = [os.environ["PROGRAM"], "handout", "-", *options]
-    run = subprocess.run(command, input=text, capture_output=True, encoding="utf-8")
-    assert (run.returncode, run.stderr) == (0, ""), (text, run.stderr)
-    return run.stdout
 
 
 def main():

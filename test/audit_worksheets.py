@@ -4,26 +4,19 @@
 The worksheets reuse named results, and may have a vocabulary and units of their own. Each verdict
 is compared with trying every choice at every step.
 """
-import math
-import operator
-import os
 import random
 import re
-import subprocess
+import sys
 from collections import Counter, namedtuple
 from fractions import Fraction
 from pathlib import Path
 
-LATIN = dict(
-    deunx="11/12", dextans="5/6", dodrans="3/4", bes="2/3", septunx="7/12", semis="1/2",
-    quincunx="5/12", triens="1/3", quadrans="1/4", sextans="1/6", sescuncia="1/8", uncia="1/12",
-    semuncia="1/24", duella="1/36", sicilicus="1/48", sextula="1/72", scripulum="1/288",
-)
-LETTERS = dict(I=1, V=5, X=10, L=50, C=100, D=500, M=1000)
-OPERATIONS = {"+": operator.add, "−": operator.sub, "×": operator.mul, "÷": operator.truediv}
+sys.dont_write_bytecode = True
+from support import program
+from support.notation import LATIN, LETTERS, METHODS, OPERATIONS, digits_or_numeral, modern, rounded
+
 PRECEDENCE = {"+": 1, "−": 1, "×": 2, "÷": 2}
 TYPED = {"+": "+", "−": "-", "×": "*", "÷": "/"}
-METHODS = ["truncate", "round"]
 
 # An operand is a given Fraction, or else the int that numbers an earlier step.
 Step = namedtuple("Step", "left sign right")
@@ -32,20 +25,6 @@ Figure = namedtuple("Figure", "text value answer numbers fewest")
 
 rng = random.Random(1728)
 seen = Counter()
-
-
-def modern(text):
-    """Reads a mixed number, such as "3 13/14" or "(-1/2)", which has to be in lowest terms."""
-    parts = text.strip("(-)").split()
-    assert all(str(Fraction(part)) == part for part in parts), text
-    return sum(map(Fraction, parts)) * (-1 if "-" in text else 1)
-
-
-def numeral(word):
-    if word == "nihil" or word.isdigit():
-        return int(word.replace("nihil", "0"))
-    values = [LETTERS[letter] for letter in word]
-    return sum(-v if v < after else v for v, after in zip(values, values[1:] + [0]))
 
 
 def spell(number):
@@ -58,11 +37,6 @@ def spell(number):
     return word or "nihil"
 
 
-def rounded(value, method, unit):
-    count = math.floor(abs(value) / unit + (Fraction(1, 2) if method == "round" else 0))
-    return count * unit * (-1 if value < 0 else 1)
-
-
 def value_of(operand, values):
     return operand if isinstance(operand, Fraction) else values[operand]
 
@@ -72,7 +46,7 @@ class Vocabulary:
 
     def __init__(self):
         if rng.random() < 0.4:
-            self.singulars = {word: Fraction(value) for word, value in LATIN.items()}
+            self.singulars = LATIN
             self.plurals = dict(unciae=Fraction(1, 12), scripula=Fraction(1, 288))
             self.options = []
         else:
@@ -131,11 +105,12 @@ class Vocabulary:
             assert 0 < modern(remainder[2]) < 1, text
             return self.read(remainder[1] or "nihil") + modern(remainder[2]) * self.smallest
         whole = re.match(r"(?:([IVXLCDM]+) milia ?)?(nihil|[IVXLCDM\d]+)?", text)
-        total = Fraction(1000 * numeral(whole[1] or "0") + numeral(whole[2] or "0"))
+        thousands, rest = (digits_or_numeral(word or "0") for word in whole.groups())
+        total = Fraction(1000 * thousands + rest)
         words = iter(text[whole.end():].split())
         for word in words:
             if word in self.plurals:
-                total += self.plurals[word] * numeral(next(words))
+                total += self.plurals[word] * digits_or_numeral(next(words))
             else:
                 total += self.singulars[word]
         return total
@@ -364,9 +339,9 @@ def main():
     for _ in range(800):
         sheet = Worksheet(Vocabulary())
         effort = ["--effort", str(rng.randint(1, 40))] if rng.random() < 0.25 else []
-        command = [os.environ["PROGRAM"], "handout", "-", *sheet.words.options, *effort]
+        command = ["handout", "-", *sheet.words.options, *effort]
         text = "\n".join(sheet.lines)
-        run = subprocess.run(command, input=text, capture_output=True, encoding="utf-8")
+        run = program.run(command, text)
         try:
             numbered = enumerate(sheet.lines, 1)
             if refused := [n for n, line in numbered if sheet.words.mend(line) != line]:
@@ -375,7 +350,7 @@ def main():
                 assert re.fullmatch(messages, run.stderr)
                 seen["a division like a remainder"] += 1
                 text = sheet.words.mend(text)
-                run = subprocess.run(command, input=text, capture_output=True, encoding="utf-8")
+                run = program.run(command, text)
             assert (run.returncode, run.stderr) == (0, "")
             Audit(sheet, run.stdout, is_hurried=bool(effort)).check()
         except Exception:

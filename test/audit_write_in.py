@@ -9,12 +9,11 @@ import sys
 from collections import Counter
 
 sys.dont_write_bytecode = True
-from audit_follow import Passage, handout
-from audit_worksheets import LATIN, Vocabulary, rng
+from audit_follow import Passage
+from audit_worksheets import Vocabulary, rng
+from support.notation import LATIN_PLURALS
+from support.program import handout
 
-LATIN_PLURALS = """deunces dextantes dodrantes besses septunces semisses quincunces trientes
-    quadrantes sextantes sescunciae unciae semunciae duellae sicilici sextulae scripula"""
-PLURAL_OF = dict(zip(LATIN, LATIN_PLURALS.split()))
 NUMERALS = dict(
     M=1000, CM=900, D=500, CD=400, C=100, XC=90, L=50, XL=40, X=10, IX=9, V=5, IV=4, I=1,
 )
@@ -34,7 +33,7 @@ seen = Counter()
 
 
 def plural(word):
-    return PLURAL_OF.get(word) or word.replace("päre", "pärettä")
+    return LATIN_PLURALS.get(word) or word.replace("päre", "pärettä")
 
 
 def roman(number):
@@ -92,16 +91,21 @@ def options_for(listed):
     return options
 
 
-for _ in range(600):
-    words = Vocabulary()
-    text = words.mend("\n".join(Passage(words).lines))
-    effort = rng.choice([rng.randint(1, 40), 100_000])
-    options = [*words.options, "--effort", str(effort), *rng.choice([[], ["--follow"]])]
-    listed = rng.choices(list(words.singulars), k=rng.randint(1, 6))
-    expected = [reword(line, words, listed) for line in handout(text, options).split("\n")]
-    options += options_for(listed)
-    for wanted, found in zip(expected, handout(text, options).split("\n"), strict=True):
-        assert found == wanted, (options, words.singulars, text, found, wanted)
+def main():
+    for _ in range(600):
+        words = Vocabulary()
+        text = words.mend("\n".join(Passage(words).lines))
+        effort = rng.choice([rng.randint(1, 40), 100_000])
+        options = [*words.options, "--effort", str(effort), *rng.choice([[], ["--follow"]])]
+        listed = rng.choices(list(words.singulars), k=rng.randint(1, 6))
+        expected = [reword(line, words, listed) for line in handout(text, options).split("\n")]
+        options += options_for(listed)
+        for wanted, found in zip(expected, handout(text, options).split("\n"), strict=True):
+            assert found == wanted, (options, words.singulars, text, found, wanted)
 
-# A change to the generator mustn't leave any of the ten kinds of case untried.
-assert len(seen) == 10 and min(seen.values()) >= 20, seen
+    # A change to the generator mustn't leave any of the ten kinds of case untried.
+    assert len(seen) == 10 and min(seen.values()) >= 20, seen
+
+
+if __name__ == "__main__":
+    main()
