@@ -10,7 +10,7 @@ from collections import Counter, namedtuple
 from fractions import Fraction
 
 sys.dont_write_bytecode = True
-from audit_worksheets import Audit, Step, Vocabulary, Worksheet, rng
+from audit_worksheets import Audit, Named, Step, Vocabulary, Worksheet, rng, value_of
 from support.notation import METHODS, modern
 from support.program import handout
 
@@ -24,34 +24,18 @@ ADDED = re.compile(r"^  Carried .+\n(?:.+\n)*", re.MULTILINE)
 seen = Counter()
 
 
-def named(operand, name):
-    """The same operand, but it remembers the name that it was used by."""
-    tagged = type("Named", (Fraction if isinstance(operand, Fraction) else int,), {})(operand)
-    tagged.name = name
-    return tagged
-
-
 class Passage(Worksheet):
     def __init__(self, words):
-        self.words, self.lines, self.items = words, [], []
-        self.steps, self.exact, self.names = {}, {}, {}
-        self.behind, self.main_figures, self.figures = {}, {}, []
-        self.lines.append(self.choose_units())
-        for index in range(rng.randint(1, 16)):
-            name = f"r{index}" if rng.random() < 2 / (index + 2) else None
-            answer = self.add_formula(name)
-            for at in range(rng.choice([0, 1, 1, 1, 2])):
-                self.state(name, answer, is_variant=at > 0)
-            if name:
-                self.behind[name], self.names[name] = answer, named(answer, name)
+        super().__init__(words)
+        self.main_figures, self.figures = {}, []
 
     def carry(self, operand, steps, carried):
         """Works back from an operand, and collects the steps and the figures that it meets."""
-        if name := getattr(operand, "name", None):
-            if name not in self.main_figures:
-                return self.carry(self.behind[name], steps, carried)
-            carried.add(self.main_figures[name].number)
-            return self.main_figures[name].value
+        if isinstance(operand, Named):
+            if operand.name not in self.main_figures:
+                return self.carry(operand.operand, steps, carried)
+            carried.add(self.main_figures[operand.name].number)
+            return self.main_figures[operand.name].value
         if isinstance(operand, int):
             left, sign, right = self.steps[operand]
             left, right = (self.carry(side, steps, carried) for side in (left, right))
@@ -68,11 +52,12 @@ class Passage(Worksheet):
             return
         for value, count in remaining.endings(answer, numbers, {}):
             fewest[value] = min(count, fewest.get(value, count))
-        exact = self.exact[original] if isinstance(original, int) else original
+        exact = value_of(original, self.exact)
         choices = rng.choice([list(fewest), [exact - exact % self.words.smallest]])
         value = rng.choice(list(filter(self.words.can_write, choices)) or [Fraction(1)])
         value += rng.choice([0, 0, 0, 1, self.words.smallest])
-        number, subject = len(self.figures) + 1, name or self.words.mend(self.items[-1].heading)
+        number = len(self.figures) + 1
+        subject = name or self.words.avoid_remainders(self.items[-1].heading)
         figure = Figure(
             number, subject, is_variant, value, sorted(carried), remaining, answer, numbers, fewest
         )
@@ -80,6 +65,17 @@ class Passage(Worksheet):
         self.figures.append(figure)
         if name and not is_variant:
             self.main_figures[name] = figure
+
+
+def random_passage(words):
+    passage = Passage(words)
+    passage.lines.append(passage.units_line)
+    for index in range(rng.randint(1, 16)):
+        name = f"r{index}" if rng.random() < 2 / (index + 2) else None
+        answer = passage.add_formula(name)
+        for at in range(rng.choice([0, 1, 1, 1, 2])):
+            passage.state(name, answer, is_variant=at > 0)
+    return passage
 
 
 def check_following(passage, figure, added, is_hurried):
@@ -182,11 +178,11 @@ def check(passage, plain, followed, is_hurried):
 
 def main():
     for _ in range(1000):
-        passage = Passage(Vocabulary())
+        passage = random_passage(Vocabulary())
         is_hurried = rng.random() < 0.25
         effort = rng.randint(1, 40) if is_hurried else 100_000
         options = [*passage.words.options, "--effort", str(effort)]
-        text = passage.words.mend("\n".join(passage.lines))
+        text = passage.words.avoid_remainders("\n".join(passage.lines))
         followed = handout(text, [*options, "--follow"])
         try:
             check(passage, handout(text, options), followed, is_hurried)

@@ -18,7 +18,9 @@ from support.notation import LATIN, LETTERS, METHODS, OPERATIONS, digits_or_nume
 PRECEDENCE = {"+": 1, "−": 1, "×": 2, "÷": 2}
 TYPED = {"+": "+", "−": "-", "×": "*", "÷": "/"}
 
-# An operand is a given Fraction, or else the int that numbers an earlier step.
+# An operand is a given Fraction, the int that numbers an earlier step, or another operand that's
+# used by its name.
+Named = namedtuple("Named", "name operand")
 Step = namedtuple("Step", "left sign right")
 Formula = namedtuple("Formula", "heading givens numbers answer")
 Figure = namedtuple("Figure", "text value answer numbers fewest")
@@ -38,6 +40,8 @@ def spell(number):
 
 
 def value_of(operand, values):
+    if isinstance(operand, Named):
+        return value_of(operand.operand, values)
     return operand if isinstance(operand, Fraction) else values[operand]
 
 
@@ -91,7 +95,7 @@ class Vocabulary:
             if not re.match(rf"[1I] ({'|'.join(self.singulars)})\b", text):
                 return text
 
-    def mend(self, text):
+    def avoid_remainders(self, text):
         """Puts ÷ in each division that would be refused for looking like a remainder."""
         words = "|".join([*self.singulars, *self.plurals])
         return re.sub(rf"\b(\d+ *)/(?= *\d+ (?:{words})\b)", r"\1÷", text)
@@ -120,12 +124,7 @@ class Worksheet:
     def __init__(self, words):
         self.words, self.lines, self.items = words, [], []
         self.steps, self.exact, self.names = {}, {}, {}
-        units_line = self.choose_units()
-        for index in range(rng.randint(1, 4)):
-            answer = self.add_formula(f"r{index}" if rng.random() < 0.8 else None)
-            for _ in range(rng.randint(0, 2)):
-                self.add_figure(answer)
-        self.lines.insert(rng.randint(0, len(self.lines)), units_line)
+        self.units_line = self.choose_units()
 
     def choose_units(self):
         smallest = self.words.smallest
@@ -169,7 +168,7 @@ class Worksheet:
         first, givens = len(self.steps) + 1, []
         heading, answer = self.expression(rng.choice([0, 1, 1, 2, 2, 3]), givens)
         if name:
-            heading, self.names[name] = f"{name} = {heading}", answer
+            heading, self.names[name] = f"{name} = {heading}", Named(name, answer)
         self.lines.append(heading + rng.choice(["", "  # pedes: a = b"]))
         self.items.append(Formula(heading, givens, range(first, len(self.steps) + 1), answer))
         return answer
@@ -193,6 +192,8 @@ class Worksheet:
             seen["a step left out"] += len(numbers) < max(numbers)
 
     def uses(self, operand):
+        if isinstance(operand, Named):
+            return self.uses(operand.operand)
         if isinstance(operand, Fraction):
             return []
         left, _, right = self.steps[operand]
@@ -221,7 +222,17 @@ class Worksheet:
             if (exact := self.result(number, values)) is None:
                 return None
             values[number] = rounded(exact, method, unit)
-        return values[figure.answer]
+        return value_of(figure.answer, values)
+
+
+def random_worksheet(words):
+    sheet = Worksheet(words)
+    for index in range(rng.randint(1, 4)):
+        answer = sheet.add_formula(f"r{index}" if rng.random() < 0.8 else None)
+        for _ in range(rng.randint(0, 2)):
+            sheet.add_figure(answer)
+    sheet.lines.insert(rng.randint(0, len(sheet.lines)), sheet.units_line)
+    return sheet
 
 
 class Audit:
@@ -251,7 +262,7 @@ class Audit:
 
     def check_formula(self, formula):
         exact = self.sheet.exact
-        self.take(re.escape(self.words.mend(formula.heading)))
+        self.take(re.escape(self.words.avoid_remainders(formula.heading)))
         for text, value in formula.givens:
             assert text.isdigit() or modern(self.take(f"Given +{text} = (.+)")[1]) == value
         for number in formula.numbers:
@@ -337,19 +348,19 @@ def side(difference):
 
 def main():
     for _ in range(800):
-        sheet = Worksheet(Vocabulary())
+        sheet = random_worksheet(Vocabulary())
         effort = ["--effort", str(rng.randint(1, 40))] if rng.random() < 0.25 else []
         command = ["handout", "-", *sheet.words.options, *effort]
         text = "\n".join(sheet.lines)
         run = program.run(command, text)
         try:
             numbered = enumerate(sheet.lines, 1)
-            if refused := [n for n, line in numbered if sheet.words.mend(line) != line]:
+            if refused := [n for n, line in numbered if sheet.words.avoid_remainders(line) != line]:
                 messages = "".join(f"uncia: -:{n}: .+ has two readings: .+\n" for n in refused)
                 assert (run.returncode, run.stdout) == (1, "")
                 assert re.fullmatch(messages, run.stderr)
                 seen["a division like a remainder"] += 1
-                text = sheet.words.mend(text)
+                text = sheet.words.avoid_remainders(text)
                 run = program.run(command, text)
             assert (run.returncode, run.stderr) == (0, "")
             Audit(sheet, run.stdout, is_hurried=bool(effort)).check()

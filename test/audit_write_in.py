@@ -9,7 +9,7 @@ import sys
 from collections import Counter
 
 sys.dont_write_bytecode = True
-from audit_follow import Passage
+from audit_follow import random_passage
 from audit_worksheets import Vocabulary, rng
 from support.notation import LATIN_PLURALS
 from support.program import handout
@@ -94,7 +94,7 @@ def options_for(listed):
 def main():
     for _ in range(600):
         words = Vocabulary()
-        text = words.mend("\n".join(Passage(words).lines))
+        text = words.avoid_remainders("\n".join(random_passage(words).lines))
         effort = rng.choice([rng.randint(1, 40), 100_000])
         options = [*words.options, "--effort", str(effort), *rng.choice([[], ["--follow"]])]
         listed = rng.choices(list(words.singulars), k=rng.randint(1, 6))
