@@ -4,15 +4,15 @@
 Each value in the handout without the option is worded again here, and the outcome has to be the
 handout with the option, byte for byte.
 """
+import random
 import re
 import sys
 from collections import Counter
 
 sys.dont_write_bytecode = True
-from audit_follow import random_passage
-from audit_worksheets import Vocabulary, rng
 from support.notation import LATIN_PLURALS
 from support.program import handout
+from support.worksheets import random_passage
 
 NUMERALS = dict(
     M=1000, CM=900, D=500, CD=400, C=100, XC=90, L=50, XL=40, X=10, IX=9, V=5, IV=4, I=1,
@@ -79,7 +79,7 @@ def reword(line, words, listed):
     return line
 
 
-def options_for(listed):
+def options_for(listed, rng):
     """Lists the parts by either of their words, in one option or in several."""
     options = []
     for word in listed:
@@ -92,14 +92,15 @@ def options_for(listed):
 
 
 def main():
+    rng = random.Random(1728)
     for _ in range(600):
-        words = Vocabulary()
-        text = words.avoid_remainders("\n".join(random_passage(words).lines))
+        passage = random_passage(rng)
+        words, text = passage.words, passage.text()
         effort = rng.choice([rng.randint(1, 40), 100_000])
         options = [*words.options, "--effort", str(effort), *rng.choice([[], ["--follow"]])]
         listed = rng.choices(list(words.singulars), k=rng.randint(1, 6))
         expected = [reword(line, words, listed) for line in handout(text, options).split("\n")]
-        options += options_for(listed)
+        options += options_for(listed, rng)
         for wanted, found in zip(expected, handout(text, options).split("\n"), strict=True):
             assert found == wanted, (options, words.singulars, text, found, wanted)
 
