@@ -24,6 +24,11 @@ pub fn write(
     last judgment.follow returned some(found) and shown == found
   }
 
+  // A figure is followed straight after its verdict.
+  claim before judgment.follow(figure, _, _) {
+    last judgment.of(judged) returned _ and judged == figure
+  }
+
   // Every search is by this worksheet, and gets all the effort.
   claim never uses verdict.judge except [judgment.of, judgment.follow]
   claim before judgment.of(_, used, limit) { identical(used, sheet) and limit == work_limit }

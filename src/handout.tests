@@ -1,6 +1,6 @@
 import server/scenarios
-import ./vocabulary
 import ./main { printout, run_once }
+import ./vocabulary
 
 pub fn text_of(sheet: Str, work_limit: Int = 100_000, should_follow: Bool = false) -> Text {
   latin = vocabulary.standard()

@@ -21,6 +21,7 @@ pub fn of(figure: Figure, sheet: Worksheet, work_limit: Int) -> Judgment {
   // The verdict is on this figure, by the worksheet's own calculation and units.
   claim result.task.is_picked_from(figure.answer, sheet.steps, :given_quantities)
   claim judge(result.task, figure.value, sheet.units, work_limit) returned result.verdict
+  claim every row in result.comparisons { row.answer == answer_by_habit(row.rounding, result.task) }
 
   task = sheet.leading_to(figure, :given_quantities)
   exact = figure.answer.value(sheet.rows)
@@ -50,6 +51,7 @@ pub fn follow(figure: Figure, sheet: Worksheet, work_limit: Int) -> Following? {
   // The verdict is on this figure, by its remaining steps, with the same units and all the effort.
   claim if result is some(found) {
     found.task.is_picked_from(figure.answer, sheet.steps, :stated_figures)
+      and found.carried == found.task.carried()
       and judge(found.task, figure.value, sheet.units, work_limit) returned found.verdict
   }
 

@@ -46,6 +46,8 @@ pub fn checked_quantity(words: [Token], vocabulary: Vocabulary) -> Quantity {
   claim if succeeds { quantity.reads_as(words, result.value, vocabulary) }
   claim if succeeds { parts_descend(words) }
   claim if succeeds { result.text == words.map(word => word.text).join(" ") }
+
+  // Only a refusal's advice calls this again, to try its forms.
   claim if succeeds { checked_quantity never failed }
 
   if has_ambiguous_thousands(words) {

@@ -109,6 +109,8 @@ fn identify(words: [Text], vocabulary: Vocabulary, names: Map<Text, Operand>) ->
 // The words of a text, each with its meaning. `names` has those that earlier lines gave to their
 // results.
 pub fn of(text: Str, vocabulary: Vocabulary, names: Map<Text, Operand> = Map()) -> List<Token> {
+  claim if succeeds { identify(split(text), vocabulary, names) returned result }
+
   identify(split(text), vocabulary, names)
 }
 

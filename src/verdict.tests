@@ -1,7 +1,7 @@
 import server/scenarios
+import ./main { printout, run_once }
 import ./vocabulary
 import ./worksheet
-import ./main { printout, run_once }
 
 // Judges the figure on the worksheet's last line.
 fn verdict(text: Str, work_limit: Int = 100_000) -> Text {

@@ -98,7 +98,9 @@ fn Reader.attempt<T: Owned>(
 }
 
 spec fn was_all_read() -> Bool {
-  tokens.of never failed and formula.parse never failed and refusals.checked_quantity never failed
+  tokens.identify never failed
+    and formula.parse never failed
+    and refusals.checked_quantity never failed
 }
 
 spec fn Reader.has_more_problems(self, earlier: Reader) -> Bool {
