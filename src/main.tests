@@ -137,3 +137,12 @@ test "only handout takes --follow" with scenarios {
     }
   })
 }
+
+const readme: [u8] = embed "../README.md"
+
+test "README.md's first example runs as it's shown" with scenarios {
+  (_, some(example)) = readme.utf8_lossy().cut_text("    tmp/main ") else panic("it has one")
+  [command, _, working, figure, ..] = example.split_text("\n\n") else panic("it has its output")
+  shown = "{working}\n\n{figure}".lines().map(line => "{line.trim_prefix("    ")}")
+  expect run_once(command) == printout(shown.join("\n"))
+}
