@@ -51,6 +51,8 @@ fn try_habit(rounding: Rounding, sheet: Worksheet) -> Habit {
   var missed = List<Int>()
   for done, figure in sheet.figures {
     invariant every number in missed { number <= done }
+
+    // The misses so far are just the counted figures that the habit doesn't reproduce.
     invariant every earlier in sheet.figures[..done] {
       missed.has(earlier.number)
         == (is_counted(earlier)

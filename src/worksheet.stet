@@ -257,6 +257,8 @@ fn Reader.set_units(edit self, list: Str) {
   var units = List<Unit>()
   for done, text in list.split(',').list() {
     invariant (old @problems).is_prefix_of(@problems)
+
+    // Unless a mistake has been reported, each text so far has become a unit.
     invariant @has_more_problems(old self) or (was_all_read() and @are_units(texts[..done], units))
 
     size = @read_quantity(text, :unit) else continue
